@@ -1,6 +1,19 @@
 // A short way to write tomatoes down, for the stalls and the tests. "5r" is a red one of 5 ounces.
+import ./order { Order, Ounces }
 import ./pyramid { Pyramid, Row }
+import ./stall { Stall }
 import ./tomato { Ripeness, Tomato, Weight }
+
+// Orders are written as tomatoes are, so "12r 3g" is 12 ounces of red and then 3 of green.
+pub fn read_stall(pyramid: Str, orders: Str) -> Stall? {
+  var line = List<Order>()
+  for word in orders.words() {
+    (weight, ripeness) = try read_amount(word)
+    line.push(Order { weight: try Ounces.of(weight), ripeness })
+  }
+
+  Stall(try read_pyramid(pyramid), line)
+}
 
 // Reads rows from the peak down, with a slash after each, as in "2g / 5r 3o". A dot is a hole.
 pub fn read_pyramid(text: Str) -> Pyramid? {

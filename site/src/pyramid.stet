@@ -119,9 +119,19 @@ pub fn Pyramid.pull(edit self, column: Int) -> Tomato {
     }
   }
 
+  // The pyramid gets lighter by just the tomato that was pulled.
+  claim @weight() + result.weight == before.weight()
+
   pulled = @at(0, column) else never
   trail = @trail(column)
-  for row, gap in trail { @rows[row][gap] = @arrival(trail, row) }
+  for row, gap in trail {
+    // Until the gap is filled, the tomato that has left it is still counted there.
+    invariant @weight() + pulled.weight
+      == before.weight() + if row < trail.size { @weight_at(row, trail[row]) } else { 0 }
+
+    @rows[row][gap] = @arrival(trail, row)
+  }
+
   pulled
 }
 
@@ -130,4 +140,15 @@ spec fn has_rolled(from: Tomato?, to: Tomato?, neighbors: [Tomato?]) -> Bool {
   tomato = from else return false
   ripens = neighbors.any(it => it?.ripeness == :very_ripe)
   to == if ripens { Tomato { ..tomato, ripeness: tomato.ripeness.next() } } else { tomato }
+}
+
+spec fn Pyramid.weight(self) -> Int { @rows.sum(row => row.sum(place => place?.weight else 0)) }
+
+// The pyramid that a pull leaves, for the claims of other files.
+pub spec fn Pyramid.after(self, column: Int) -> Pyramid {
+  require @at(0, column) is not none
+
+  var pyramid = self
+  _ = pyramid.pull(column)
+  pyramid
 }

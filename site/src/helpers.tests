@@ -1,0 +1,7 @@
+import ./notation { read_stall }
+import ./stall { Stall }
+
+pub fn stall_after(pyramid: Str, orders: Str, pulls: [Int]) -> Stall {
+  opening = read_stall(pyramid, orders) else panic("that isn't a stall")
+  opening.after(pulls) else panic("those pulls can't be made")
+}
