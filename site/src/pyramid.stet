@@ -42,6 +42,9 @@ pub fn Pyramid.stack(take rows: List<Row>) -> Pyramid? {
 // Gives none for a hole, and for any place outside the pyramid.
 pub fn Pyramid.at(self, row: Int, column: Int) -> Tomato? { tomato_at(@rows, row, column) }
 
+// The number of places in the bottom row.
+pub fn Pyramid.width(self) -> Int { @rows.first()?.size else 0 }
+
 // The column, in the row above, of the tomato that would roll into a gap here.
 fn Pyramid.roller(self, row: Int, column: Int) -> Int? {
   match (@at(row + 1, column - 1), @at(row + 1, column)) {

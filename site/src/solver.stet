@@ -1,0 +1,64 @@
+// Looks for the fewest pulls that fill every order, for pars and hints.
+import ./stall { Stall }
+import ./supply
+
+// A route lists every pull from the start of the game, including those that were already made.
+pub type Answer = shortest(route: List<Int>) | found(route: List<Int>) | impossible | unknown
+
+pub fn Answer.route(self) -> List<Int>? {
+  match self {
+    :shortest(route) | :found(route) => route
+    :impossible | :unknown => none
+  }
+}
+
+data Lead { stall: Stall, pulls_left: Int }
+
+// Tries every first pull, then every second one, and so on, up to `max_pulls` in all. To bound the
+// time, only the `width` most hopeful positions go on from each round. Once any has been dropped,
+// the answer can't be :shortest or :impossible.
+pub fn solve(start: Stall, width: Size, max_pulls: Int = Int.max_value()) -> Answer {
+  var leads: List<Lead> = [Lead { stall: start, pulls_left: 0 }]
+  var is_thorough = true
+  while not leads.is_empty() {
+    if leads.first_where(lead => lead.stall.is_finished()) is some(winner) {
+      return if is_thorough { :shortest(winner.stall.pulls) } else { :found(winner.stall.pulls) }
+    }
+
+    if leads.size > width {
+      leads.sort_by(lead => lead.pulls_left)
+      leads.truncate(width)
+      is_thorough = false
+    }
+
+    leads = one_pull_later(leads, max_pulls)
+  }
+
+  if is_thorough { :impossible } else { :unknown }
+}
+
+fn one_pull_later(leads: [Lead], max_pulls: Int) -> List<Lead> {
+  var later = List<Lead>(), seen = Set<Text>()
+  for lead in leads {
+    for column in 0..lead.stall.pyramid.width() {
+      stall = lead.stall.after([column]) else continue
+      if not seen.add(position(stall)) { continue }
+      :at_least(pulls_left) = supply.outlook(stall) else continue
+      if stall.pulls.size + pulls_left <= max_pulls { later.push(Lead { stall, pulls_left }) }
+    }
+  }
+
+  later
+}
+
+// Two stalls with the same text play alike from here on. Each place takes one character.
+fn position(stall: Stall) -> Text {
+  var text = "{stall.sold.size} {stall.wanted()?.weight else 0} "
+  for row in stall.pyramid.rows {
+    for place in row {
+      text.push(if place is some(it) { u8('0' + Int(it.ripeness) * 10 + it.weight) } else { '.' })
+    }
+  }
+
+  text
+}
