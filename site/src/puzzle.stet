@@ -1,0 +1,22 @@
+// A stall to clear, with the score to aim for.
+import ./stall { Stall }
+
+// Scores are saved under the id, so a puzzle that's changed needs a new one.
+pub data Puzzle { id: Text, title: Text, advice: Text, opening: Stall, solution: List<Int> }
+
+pub fn Puzzle.par(self) -> Size { @solution.size }
+
+// This many pulls over par still earn two stars.
+pub const leeway = 2
+
+pub fn stars(pulls: Size, par: Size) -> Int {
+  claim 1 <= result <= 3 and (result == 3) == (pulls <= par)
+
+  if pulls <= par { 3 } else if pulls <= par + leeway { 2 } else { 1 }
+}
+
+pub proof fn fewer_pulls_never_cost_a_star(fewer: Size, more: Size, par: Size) {
+  claim if fewer <= more { stars(fewer, par) >= stars(more, par) }
+}
+
+expect [4, 5, 6, 7, 20].map(pulls => stars(pulls, 4)) == [3, 2, 2, 1, 1]
