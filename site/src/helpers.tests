@@ -1,7 +1,13 @@
+import test_tabs { BrowserTab, css }
 import ./notation { read_stall }
 import ./stall { Stall }
 
 pub fn stall_after(pyramid: Str, orders: Str, pulls: [Int]) -> Stall {
   opening = read_stall(pyramid, orders) else panic("that isn't a stall")
   opening.after(pulls) else panic("those pulls can't be made")
+}
+
+// The page numbers the bottom row from 1.
+pub fn pull(tab: BrowserTab, numbers: [Int]) {
+  for number in numbers { tab.click(css("#pull-{number}")) }
 }

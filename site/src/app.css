@@ -1,0 +1,58 @@
+.market {
+  position: relative;
+  isolation: isolate;
+  display: grid;
+  grid-template: auto 1fr / minmax(0, 1fr);
+  min-height: 100dvh;
+  overflow: clip;
+  background: linear-gradient(#a9d8e6, #fdf0d2 65%);
+}
+
+/* The header is the stall's awning, and its ::after is the scalloped edge. */
+header {
+  position: relative;
+  display: flex;
+  align-items: center;
+  justify-content: space-between;
+  gap: 0.5rem;
+  padding: 0.6rem 1.25rem 0.3rem;
+  background: linear-gradient(90deg, var(--tomato) 50%, var(--cream) 0) 0 0 / 96px;
+  filter: drop-shadow(0 5px 3px rgb(59 36 23 / 0.25));
+}
+
+header::after {
+  content: "";
+  position: absolute;
+  inset: calc(100% - 1px) 0 auto;
+  height: 20px;
+  background: inherit;
+  mask: radial-gradient(24px 19px at 50% 0, #000 97%, transparent) 0 0 / 48px;
+}
+
+h1 {
+  margin: 0;
+  padding: 0.35rem 1.1rem;
+  border-radius: 10px;
+  outline: 1.5px solid rgb(255 248 232 / 0.55);
+  outline-offset: -5px;
+  color: var(--cream);
+  background: #24502f;
+  font-size: clamp(0.95rem, 3.6vw, 1.5rem);
+  line-height: 1.4;
+  white-space: nowrap;
+}
+
+main {
+  display: grid;
+  grid-template: "board stage line" / minmax(15rem, 20rem) minmax(0, max(26rem, (100dvh - 5.5rem) * 0.87)) minmax(15rem, 20rem);
+  justify-content: center;
+  align-items: center;
+  gap: 1.25rem;
+  padding: 1.25rem 1.25rem 0.25rem;
+}
+
+.stage {
+  grid-area: stage;
+  position: relative;
+  align-self: end;
+}

@@ -1,0 +1,56 @@
+// The picture of the stall, with a button over each tomato that's within reach.
+import ./fruit { Fruit, Shading }
+import ./furniture { Counter, Glass, Rack }
+import ./game
+import ./layout { Piece }
+
+pub view Scene() {
+  live pyramid = game.stall.pyramid
+  live rail = (layout.center(@pyramid, 0, 0).y + layout.center(@pyramid, 1, 0).y) / 2.0
+
+  <div class="scene">
+    <svg viewBox="0 0 {layout.width} {layout.height}" aria-hidden="true">
+      <defs><Shading/></defs>
+      <Rack/>
+      <Counter/>
+      for piece in layout.pieces(game.stall) key piece.tomato.id { <RollingFruit piece={piece}/> }
+      <Glass bottom={@rail}/>
+    </svg>
+    for column in 0..@pyramid.width() { <PullButton column={column}/> }
+  </div>
+}
+
+view RollingFruit(piece: Piece) {
+  tomato = piece.tomato
+
+  // A heavy tomato is a little larger, and each one turns as it moves sideways.
+  scale = piece.diameter / 100.0 * (0.91 + F64(tomato.weight) * 0.014)
+  tilt = (piece.at.x - layout.width / 2.0) / 5.0 + F64(tomato.id * 37 % 41 - 20)
+
+  <g
+    id="tomato-{tomato.id}"
+    class="piece"
+    style.translate="{piece.at.x}px {piece.at.y}px"
+    style.scale={scale}
+    style.--wait="{piece.beat * 90}ms"
+  >
+    <Fruit ripeness={tomato.ripeness} weight={tomato.weight} tilt={tilt}/>
+  </g>
+}
+
+view PullButton(column: Int) {
+  pyramid = game.stall.pyramid
+  tomato = pyramid.at(0, column) else return
+  at = layout.center(pyramid, 0, column)
+
+  <button
+    id="pull-{column + 1}"
+    class="plain pull"
+    aria-label="Pull number {column + 1}: {tomato.weight} oz {tomato.ripeness.label}"
+    disabled={not game.stall.can_pull(column)}
+    style.left="{at.x / layout.width * 100.0}%"
+    style.top="{at.y / layout.height * 100.0}%"
+    style.width="{layout.pitch(pyramid) / layout.width * 100.0}%"
+    on.click={game.pull(column)}
+  ></button>
+}

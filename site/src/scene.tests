@@ -1,0 +1,29 @@
+import test_tabs { BrowserTab, css, open_tab }
+import ./helpers { pull }
+
+with test_tabs
+
+// Ids count along the bottom row from 0, and then along each row above it.
+fn place(tab: BrowserTab, id: Int) -> Text {
+  style = tab.attribute(css("#tomato-{id}"), "style") else panic("it has no style")
+  properties = style.split(';').list().map(it => it.trim())
+  properties.first_where(it => it.contains("translate")) else panic("it has no place")
+}
+
+test "the first stall is drawn with each tomato's weight and ripeness" {
+  tab = open_tab("/")
+  expect tab.texts(css(".piece text")).join("") == "351484962753286"
+  expect tab.texts(css(".piece .is-green")) == ["5", "4", "6", "8"]
+  expect tab.texts(css(".piece .is-red")) == ["3", "4", "2", "7", "3", "6"]
+  expect [1, 2, 0].map(id => tab.count(css("#tomato-{id} .dot"))) == [1, 2, 3]
+}
+
+test "a pull moves each tomato on the trail to the place below, and no other" {
+  tab = open_tab("/")
+  gaps = [1, 6, 9, 12].map(id => place(tab, id))
+  others = [0, 2, 5, 7, 10, 13].map(id => place(tab, id))
+  pull(tab, [2])
+  expect [6, 9, 12, 14].map(id => place(tab, id)) == gaps
+  expect [0, 2, 5, 7, 10, 13].map(id => place(tab, id)) == others
+  expect tab.is_visible("Pull number 2: 9 oz orange")
+}
