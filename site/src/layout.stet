@@ -7,9 +7,13 @@ pub const width = 800.0
 pub const height = 920.0
 const counter_top = 680.0
 const rack_side = 740.0
+const pulled_diameter = 62.0
 const root_three = 1.7320508
 
 pub data Point { x: F64, y: F64 }
+
+pub const pot = Point { x: 160.0, y: 846.0 }
+pub const bag = Point { x: 596.0, y: 764.0 }
 
 // The diameter at which the pyramid's tomatoes just fill the triangular rack.
 pub fn pitch(pyramid: Pyramid) -> F64 { rack_side / (F64(pyramid.width() - 1) + root_three) }
@@ -20,12 +24,15 @@ pub fn center(pyramid: Pyramid, row: Int, column: Int) -> Point {
   Point { x: width / 2.0 + across * pitch(pyramid), y: counter_top - up * pitch(pyramid) }
 }
 
-// A tomato as it's drawn. In an avalanche, pieces move one `beat` after another.
-pub data Piece { tomato: Tomato, at: Point, diameter: F64, beat: Int = 0 }
+// A tomato as it's drawn. In an avalanche, pieces move one `beat` after another. One that's
+// sold keeps its place in the bag, and leaves with it.
+pub data Piece { tomato: Tomato, at: Point, diameter: F64, beat: Int = 0, is_sold: Bool = false }
 
 // The pieces are always in the same order, so that the browser can slide each to its new place.
 pub fn pieces(stall: Stall) -> List<Piece> {
-  stacked(stall.pyramid).sorted_by(piece => piece.tomato.id)
+  in_pot = stall.sauce.map(tomato => Piece { tomato, at: pot, diameter: pulled_diameter })
+  sold = stall.sold.flat_map(tomatoes => bagged(tomatoes, is_sold: true))
+  (stacked(stall.pyramid) + bagged(stall.bag) + sold + in_pot).sorted_by(piece => piece.tomato.id)
 }
 
 fn stacked(pyramid: Pyramid) -> List<Piece> {
@@ -39,4 +46,13 @@ fn stacked(pyramid: Pyramid) -> List<Piece> {
   }
 
   found
+}
+
+fn bagged(tomatoes: [Tomato], is_sold: Bool = false) -> List<Piece> {
+  count = F64(tomatoes.size)
+  spacing = min(pulled_diameter, 190.0 / count)
+  List.filled_by(tomatoes.size, i => {
+    at = Point { x: bag.x + (F64(i) - (count - 1.0) / 2.0) * spacing, y: bag.y }
+    Piece { tomato: tomatoes[i], at, diameter: pulled_diameter, is_sold }
+  })
 }

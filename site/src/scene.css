@@ -16,6 +16,17 @@ svg {
     scale 380ms;
 }
 
+/* A full bag waits for its last tomato to land, and then leaves for the customer. */
+.goods { transition: translate 300ms, opacity 300ms }
+
+.sold {
+  opacity: 0;
+  translate: 280px -220px;
+  transition: translate 450ms ease-in 600ms, opacity 250ms 800ms;
+}
+
+.folded { opacity: 0 }
+
 .pull {
   position: absolute;
   min-height: 0;

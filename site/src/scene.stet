@@ -1,8 +1,10 @@
 // The picture of the stall, with a button over each tomato that's within reach.
+import ./customer { Customer }
 import ./fruit { Fruit, Shading }
 import ./furniture { Counter, Glass, Rack }
 import ./game
 import ./layout { Piece }
+import ./shelf { Cat, PaperBag, Pot, Scale }
 
 pub view Scene() {
   live pyramid = game.stall.pyramid
@@ -13,11 +15,28 @@ pub view Scene() {
       <defs><Shading/></defs>
       <Rack/>
       <Counter/>
-      for piece in layout.pieces(game.stall) key piece.tomato.id { <RollingFruit piece={piece}/> }
+      <Cat/>
+      for piece in layout.pieces(game.stall) key piece.tomato.id {
+        <g class="goods" class.sold={piece.is_sold}><RollingFruit piece={piece}/></g>
+      }
+      <Pot count={game.stall.sauce.size}/>
+      <Bags/>
+      <Scale stall={game.stall}/>
       <Glass bottom={@rail}/>
     </svg>
     for column in 0..@pyramid.width() { <PullButton column={column}/> }
   </div>
+}
+
+view Bags() {
+  served = game.stall.sold.size
+
+  // Each bag is drawn behind the one before, and so appears when that one leaves.
+  for position in reverse 0..game.stall.orders.size {
+    <g class="goods bag" class.sold={position < served} class.folded={position > served}>
+      <PaperBag name={Customer.in_line(game.puzzle, position).called}/>
+    </g>
+  }
 }
 
 view RollingFruit(piece: Piece) {

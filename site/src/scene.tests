@@ -27,3 +27,15 @@ test "a pull moves each tomato on the trail to the place below, and no other" {
   expect [0, 2, 5, 7, 10, 13].map(id => place(tab, id)) == others
   expect tab.is_visible("Pull number 2: 9 oz orange")
 }
+
+test "the scale weighs the bag, and the pot counts the rest" {
+  tab = open_tab("/")
+  expect tab.texts(css("#pot, #scale")) == ["Sauce", "0 of 7 oz"]
+  pull(tab, [1, 3, 5])
+  expect tab.texts(css("#pot, #scale")) == ["Sauce 2", "3 of 7 oz"]
+  expect place(tab, 2) == "translate: 160px 846px" and place(tab, 0) == "translate: 596px 764px"
+  expect tab.count(css(".sold")) == 0
+  pull(tab, [4])
+  expect tab.texts(css("#pot, #scale")) == ["Sauce 2", "0 of 11 oz"]
+  expect tab.texts(css(".sold .piece")) == ["3", "4"]
+}
