@@ -56,3 +56,13 @@ main {
   position: relative;
   align-self: end;
 }
+
+.line { grid-area: line }
+
+.town {
+  position: absolute;
+  bottom: 0;
+  z-index: -1;
+  width: 100%;
+  height: max(60dvh, 21vw);
+}

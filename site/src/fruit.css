@@ -27,3 +27,4 @@ text {
 .crease { stroke: rgb(50 10 0 / 0.09); stroke-width: 2.5 }
 .stem { stroke: #24521f; stroke-width: 4.5 }
 .leaves { fill: #3f8a33; stroke: #24521f; stroke-width: 1.2; stroke-linejoin: round }
+.swatch { flex: none; width: 1.7em; height: 1.7em }

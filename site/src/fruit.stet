@@ -26,8 +26,17 @@ pub view Fruit(ripeness: Ripeness, weight: Int? = none, tilt: F64 = 0.0) {
       <path class="stem" d="M0-39Q-1-47 4-51"/>
     </g>
     if weight is some(ounces) { <text y="18">"{ounces}"</text> }
-    for dot in 0..=Int(ripeness) {
-      <circle class="dot" cx={dot * 10 - Int(ripeness) * 5} cy="30" r="3.2"/>
-    }
+    <g transform={if weight is none { "translate(0 8) scale(2.1)" } else { "translate(0 30)" }}>
+      for dot in 0..=Int(ripeness) {
+        <circle class="dot" cx={dot * 10 - Int(ripeness) * 5} r="3.4"/>
+      }
+    </g>
   </g>
+}
+
+// A small tomato to put beside some text.
+pub view Swatch(ripeness: Ripeness) {
+  <svg class="swatch" viewBox="-54 -54 108 108" aria-hidden="true">
+    <Fruit ripeness={ripeness}/>
+  </svg>
 }
