@@ -4,6 +4,7 @@
 
 :root {
   --font-heading: "Iowan Old Style", "Palatino Linotype", Georgia, "DejaVu Serif", serif;
+  --font-size: 1rem;
   --radius: 12px;
   --ink: #3b2417;
   --soft-ink: #755a45;

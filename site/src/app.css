@@ -43,8 +43,10 @@ h1 {
 }
 
 main {
+  --side: minmax(15rem, 20rem);
+  --stage: clamp(22rem, (100dvh - 8.8rem) * 0.87, 100vw - 38rem);
   display: grid;
-  grid-template: "board stage line" / minmax(15rem, 20rem) minmax(0, max(26rem, (100dvh - 5.5rem) * 0.87)) minmax(15rem, 20rem);
+  grid-template: "board stage line" / var(--side) var(--stage) var(--side);
   justify-content: center;
   align-items: center;
   gap: 1.25rem;
@@ -57,7 +59,15 @@ main {
   align-self: end;
 }
 
+/* There's always room for two lines, so that the stall stays still as the words change. */
+.caption {
+  display: grid;
+  place-items: center;
+  height: 3.4rem;
+}
+
 .line { grid-area: line }
+.board { grid-area: board }
 
 .town {
   position: absolute;

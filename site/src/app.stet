@@ -1,3 +1,5 @@
+import ./caption { Caption }
+import ./chalkboard { Chalkboard }
 import ./line { Line }
 import ./scene { Scene }
 import ./town { Town }
@@ -8,7 +10,11 @@ view Page() {
     <header><h1>"The Tomato Pyramid"</h1></header>
     <main>
       <div class="line"><Line/></div>
-      <div class="stage"><Scene/></div>
+      <div class="stage">
+        <div class="caption"><Caption/></div>
+        <Scene/>
+      </div>
+      <div class="board"><Chalkboard/></div>
     </main>
   </div>
 }

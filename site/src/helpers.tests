@@ -11,3 +11,5 @@ pub fn stall_after(pyramid: Str, orders: Str, pulls: [Int]) -> Stall {
 pub fn pull(tab: BrowserTab, numbers: [Int]) {
   for number in numbers { tab.click(css("#pull-{number}")) }
 }
+
+pub fn caption(tab: BrowserTab) -> Text { tab.texts(css("#caption")).join("") }

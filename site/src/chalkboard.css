@@ -1,0 +1,72 @@
+.chalkboard {
+  --chalk: #f6f2e4;
+  --faint-chalk: rgb(246 242 228 / 0.35);
+  display: grid;
+  gap: 0.9rem;
+  padding: 1.1rem;
+  border: 9px solid #a96c36;
+  border-radius: 14px;
+  outline: none;
+  color: var(--chalk);
+  background: radial-gradient(at 25% 15%, #3b5045, #24332c 70%);
+  box-shadow: 0 0 0 2px #5e3517, inset 0 0 14px rgb(0 0 0 / 0.5), 0 10px 24px rgb(59 36 23 / 0.35);
+}
+
+h2, p, dl, dd, ol { margin: 0 }
+h2 { font: 700 1.5rem/1.2 var(--font-heading) }
+p { font-size: 0.95rem }
+dt, small { color: inherit; font-size: 0.78rem }
+
+dl {
+  display: grid;
+  grid-auto-flow: column;
+  grid-template-columns: none;
+  grid-auto-columns: 1fr;
+  padding: 0.6rem 0;
+  border-block: 2px dashed var(--faint-chalk);
+  text-align: center;
+}
+
+dt { letter-spacing: 0.1em; text-transform: uppercase }
+dd { font: 700 2.1rem/1.1 var(--font-heading); font-variant-numeric: lining-nums }
+#pulls { color: var(--gold) }
+
+.tools {
+  display: grid;
+  grid-auto-flow: column;
+  grid-auto-columns: 1fr;
+  gap: 0.4rem;
+}
+
+button {
+  flex-direction: column;
+  gap: 0.15rem;
+  height: auto;
+  padding: 0.45rem 0.2rem;
+  border: 1.5px solid var(--faint-chalk);
+  outline-color: var(--gold);
+  color: inherit;
+  background: rgb(255 255 255 / 0.06);
+}
+
+button:enabled:hover { background: rgb(255 255 255 / 0.18) }
+
+ol {
+  display: grid;
+  grid-template-columns: repeat(4, 1fr);
+  padding: 0;
+}
+
+li {
+  position: relative;
+  display: grid;
+  justify-items: center;
+  margin: 0;
+  white-space: nowrap;
+}
+
+li + li::before {
+  content: "›" / "";
+  position: absolute;
+  left: -0.15em;
+}

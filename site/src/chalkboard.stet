@@ -1,0 +1,31 @@
+// The board beside the stall, with the puzzle's name, the score and the buttons.
+import icons { Icon }
+import ./fruit { Swatch }
+import ./game
+import ./tomato { Ripeness }
+
+pub view Chalkboard() {
+  live is_untouched = game.stall.pulls.is_empty()
+
+  <section class="chalkboard" aria-labelledby="title" tabindex="-1">
+    <h2 id="title">{game.puzzle.title}</h2>
+    <p>{game.puzzle.advice}</p>
+    <dl>
+      <div><dt>"Pulls"</dt><dd id="pulls">"{game.stall.pulls.size}"</dd></div>
+      <div><dt>"Par"</dt><dd id="par">"{game.puzzle.par()}"</dd></div>
+    </dl>
+    <div class="tools">
+      <button disabled={@is_untouched} on.click={game.undo()}>
+        <Icon name={icons.undo_2}/>"Undo"
+      </button>
+      <button disabled={@is_untouched} on.click={game.restart()}>
+        <Icon name={icons.rotate_ccw}/>"Restart"
+      </button>
+    </div>
+    <ol aria-label="The steps of ripeness">
+      for ripeness in Ripeness.all {
+        <li><Swatch ripeness={ripeness}/><small>{ripeness.label}</small></li>
+      }
+    </ol>
+  </section>
+}
