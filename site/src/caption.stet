@@ -9,6 +9,10 @@ pub view Caption() {
   <p id="caption" role="status" class.stuck={@outlook is :short_for(_)}>
     if @outlook is :short_for(position) {
       {wording.shortage(game.puzzle, position)}
+    } else if game.aim is some(column)
+        and wording.preview(game.puzzle, game.stall, column) is some(text) {
+      {text}
+      if game.is_using_finger { " Tap again to pull." }
     } else {
       {wording.situation(game.puzzle, game.stall)}
     }

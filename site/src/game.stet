@@ -1,10 +1,31 @@
 // The game that's being played.
+import ./forecast
 import ./levels
 
 pub var puzzle = levels.all[0]
 pub var stall = levels.all[0].opening
 
-pub fn pull(column: Int) { _ = @stall.pull(column) }
+// The column whose pull is being previewed.
+pub var aim: Int? = none
+pub var is_using_finger = false
+
+// The ids of the tomatoes that the last pull ripened.
+pub var just_ripened: List<Int> = []
+
+pub fn use_finger(is_finger: Bool) { @is_using_finger = is_finger }
+
+pub fn aim_at(column: Int) { @aim = column }
+
+pub fn stop_aiming_at(column: Int) {
+  if @aim == column { @aim = none }
+}
+
+pub fn pull(column: Int) {
+  rolls = forecast.rolls(@stall.pyramid, column)
+  if not @stall.pull(column) { return }
+  @just_ripened = rolls.filter(roll => roll.ripens).map(roll => roll.landed.id)
+  if @is_using_finger { @aim = none }
+}
 
 pub fn undo() {
   if not @stall.pulls.is_empty() { rewind_to(@stall.pulls.size - 1) }
@@ -16,4 +37,6 @@ pub fn restart() { rewind_to(0) }
 fn rewind_to(pull_count: Int) {
   @stall =
     @puzzle.opening.after(@stall.pulls[..pull_count]) else panic("these pulls were made before")
+  @aim = none
+  @just_ripened = []
 }

@@ -15,7 +15,7 @@ table dish(ripeness: Ripeness) -> Str {
 }
 
 pub view Line() {
-  <ol aria-label="Customers">
+  <ol aria-label="Customers" aria-live="polite">
     for position, order in game.stall.orders key position {
       <Request order={order} position={position}/>
     }

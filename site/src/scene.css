@@ -1,5 +1,6 @@
 .scene {
   position: relative;
+  outline: none;
   user-select: none;
   -webkit-user-select: none;
 }
@@ -27,13 +28,17 @@ svg {
 
 .folded { opacity: 0 }
 
-.pull {
-  position: absolute;
-  min-height: 0;
-  aspect-ratio: 1;
-  translate: -50% -50%;
-  border-radius: 50%;
-  background: none;
-  touch-action: manipulation;
-  -webkit-tap-highlight-color: transparent;
+/* Marks wait for the last avalanche to settle. */
+.marks { animation: appear 200ms 650ms backwards }
+
+.sparkle {
+  fill: none;
+  stroke: #fff3a8;
+  stroke-width: 14;
+  stroke-dasharray: 5 22;
+  opacity: 0;
+  animation: sparkle 700ms ease-out calc(var(--wait) + 300ms);
 }
+
+@keyframes appear { from { opacity: 0 } }
+@keyframes sparkle { from { opacity: 1; scale: 0.7 } 50% { opacity: 1 } to { scale: 1.3 } }

@@ -4,13 +4,16 @@ import ./fruit { Fruit, Shading }
 import ./furniture { Counter, Glass, Rack }
 import ./game
 import ./layout { Piece }
+import ./preview { Preview }
+import ./pull_button { PullButton }
 import ./shelf { Cat, PaperBag, Pot, Scale }
+import ./wording
 
 pub view Scene() {
   live pyramid = game.stall.pyramid
   live rail = (layout.center(@pyramid, 0, 0).y + layout.center(@pyramid, 1, 0).y) / 2.0
 
-  <div class="scene">
+  <div class="scene" id="scene" tabindex="-1">
     <svg viewBox="0 0 {layout.width} {layout.height}" aria-hidden="true">
       <defs><Shading/></defs>
       <Rack/>
@@ -23,7 +26,15 @@ pub view Scene() {
       <Bags/>
       <Scale stall={game.stall}/>
       <Glass bottom={@rail}/>
+      <g class="marks" key={game.stall.pulls.size}>
+        if game.aim is some(column) and game.stall.can_pull(column) {
+          <Preview pyramid={@pyramid} column={column}/>
+        }
+      </g>
     </svg>
+    <ol class="sr-only" aria-label="The pyramid's rows, from the bottom up">
+      for i, row in @pyramid.rows key i { <li>{wording.row(row)}</li> }
+    </ol>
     for column in 0..@pyramid.width() { <PullButton column={column}/> }
   </div>
 }
@@ -54,22 +65,6 @@ view RollingFruit(piece: Piece) {
     style.--wait="{piece.beat * 90}ms"
   >
     <Fruit ripeness={tomato.ripeness} weight={tomato.weight} tilt={tilt}/>
+    if game.just_ripened.has(tomato.id) { <circle class="sparkle" key={tomato.ripeness} r="52"/> }
   </g>
-}
-
-view PullButton(column: Int) {
-  pyramid = game.stall.pyramid
-  tomato = pyramid.at(0, column) else return
-  at = layout.center(pyramid, 0, column)
-
-  <button
-    id="pull-{column + 1}"
-    class="plain pull"
-    aria-label="Pull number {column + 1}: {tomato.weight} oz {tomato.ripeness.label}"
-    disabled={not game.stall.can_pull(column)}
-    style.left="{at.x / layout.width * 100.0}%"
-    style.top="{at.y / layout.height * 100.0}%"
-    style.width="{layout.pitch(pyramid) / layout.width * 100.0}%"
-    on.click={game.pull(column)}
-  ></button>
 }

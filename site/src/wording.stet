@@ -1,6 +1,8 @@
 // What the page says about the game.
 import ./customer { Customer }
+import ./forecast
 import ./puzzle { Puzzle }
+import ./pyramid { Row }
 import ./stall { Stall }
 
 pub fn shortage(puzzle: Puzzle, position: Int) -> Text {
@@ -13,4 +15,27 @@ pub fn situation(puzzle: Puzzle, stall: Stall) -> Text {
   need = "{wanted.weight} oz of {wanted.ripeness.label}"
   if stall.pulls.is_empty() { return "{name} wants {need}. Pull from the bottom row." }
   if stall.bag.is_empty() { "{name} wants {need}." } else { "{name} needs another {need}." }
+}
+
+// Gives none if that column can't be pulled.
+pub fn preview(puzzle: Puzzle, stall: Stall, column: Int) -> Text? {
+  name = Customer.in_line(puzzle, stall.sold.size).called
+  wanted = try stall.wanted()
+  fate = match try stall.fate(column) {
+    :fills_bag => "This fills {name}'s bag!"
+    :joins_bag => "This goes in {name}'s bag."
+    :wrong_ripeness => "It isn't {wanted.ripeness.label}, so it's for the sauce."
+    :too_heavy => "It's too heavy, so it's for the sauce."
+  }
+
+  ripening = forecast.rolls(stall.pyramid, column).count(roll => roll.ripens)
+  if ripening == 0 {
+    fate
+  } else {
+    "{fate} {ripening.with_noun("tomato", "tomatoes")} will ripen."
+  }
+}
+
+pub fn row(places: Row) -> Text {
+  places.map(place => place.map(it => "{it.weight} oz {it.ripeness.label}") else "empty").join(", ")
 }

@@ -1,0 +1,42 @@
+import test_tabs { css, open_blank_tab, open_tab }
+import ./helpers { caption, pull }
+
+with test_tabs
+
+test "pointing at a tomato shows its avalanche and where it would go" {
+  tab = open_tab("/")
+  tab.hover(css("#pull-2"))
+  expect caption(tab) == "It isn't red, so it's for the sauce."
+
+  // The 9 rolls left, the 7 rolls right, and then the 2 and the 6 slide down the left side.
+  expect tab.count(css(".arrow")) == 4 and tab.count(css(".leftward")) == 3
+  tab.hover(css("#pull-1"))
+  expect caption(tab) == "This goes in Mei's bag."
+  tab.hover(css("h1"))
+  expect tab.count(css(".arrow")) == 0 and tab.texts(css("#pulls")) == ["0"]
+}
+
+test "the keyboard's focus previews too, and the preview allows for what's in the bag" {
+  tab = open_tab("/")
+  pull(tab, [1, 1])
+  tab.focus(css("#pull-4"))
+  expect caption(tab) == "This fills Mei's bag!"
+  tab.focus(css("#pull-1"))
+  expect caption(tab) == "It's too heavy, so it's for the sauce."
+}
+
+test "a finger previews with one tap, and pulls with a second on the same tomato" {
+  tab = open_blank_tab()
+  tab.add_touch_screen()
+  tab.visit("/")
+  tab.tap(css("#pull-2"))
+  tab.finger_down(css("#pull-1"), 40.0, 40.0)
+  tab.cancel_touch()
+  tab.tap(css("#pull-1"))
+  expect caption(tab) == "This goes in Mei's bag. Tap again to pull."
+  expect tab.texts(css("#pulls")) == ["0"]
+  tab.tap(css("#pull-1"))
+  expect caption(tab) == "Mei needs another 4 oz of red."
+  tab.tap(css("#pull-1"))
+  expect tab.texts(css("#pulls")) == ["1"]
+}
