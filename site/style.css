@@ -18,3 +18,11 @@ body {
   color: var(--ink);
   background: #f6e3bf;
 }
+
+dialog {
+  max-width: calc(100vw - 1.5rem);
+  color: var(--ink);
+  background: var(--cream);
+}
+
+dialog h2 { font: 700 1.4rem/1.2 var(--font-heading) }

@@ -42,6 +42,16 @@ h1 {
   white-space: nowrap;
 }
 
+nav { display: flex; gap: 0.4rem }
+
+nav button {
+  border: 2px solid var(--cream);
+  color: var(--cream);
+  background: #24502f;
+}
+
+nav button:hover { background: var(--leaf) }
+
 main {
   --side: minmax(15rem, 20rem);
   --stage: clamp(22rem, (100dvh - 8.8rem) * 0.87, 100vw - 38rem);

@@ -2,17 +2,26 @@
 import icons { Icon }
 import ./fruit { Swatch }
 import ./game
+import ./levels
 import ./tomato { Ripeness }
 
 pub view Chalkboard() {
   live is_untouched = game.stall.pulls.is_empty()
 
   <section class="chalkboard" aria-labelledby="title" tabindex="-1">
-    <h2 id="title">{game.puzzle.title}</h2>
+    <hgroup>
+      if levels.number(game.puzzle) is some(number) {
+        <small>"Stall {number} of {levels.all.size}"</small>
+      }
+      <h2 id="title">{game.puzzle.title}</h2>
+    </hgroup>
     <p>{game.puzzle.advice}</p>
     <dl>
       <div><dt>"Pulls"</dt><dd id="pulls">"{game.stall.pulls.size}"</dd></div>
       <div><dt>"Par"</dt><dd id="par">"{game.puzzle.par()}"</dd></div>
+      if game.scores.best.get(game.puzzle.id) is some(best) {
+        <div><dt>"Best"</dt><dd id="best">"{best}"</dd></div>
+      }
     </dl>
     <div class="tools">
       <button disabled={@is_untouched} on.click={game.undo()}>

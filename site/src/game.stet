@@ -1,6 +1,13 @@
 // The game that's being played.
+import storage
 import ./forecast
 import ./levels
+import ./puzzle { Puzzle }
+import ./scores { Scores }
+import ./stall { Stall }
+
+live saved_scores = storage.slot("scores", Scores {})
+pub live scores = @saved_scores.value
 
 pub var puzzle = levels.all[0]
 pub var stall = levels.all[0].opening
@@ -25,6 +32,18 @@ pub fn pull(column: Int) {
   if not @stall.pull(column) { return }
   @just_ripened = rolls.filter(roll => roll.ripens).map(roll => roll.landed.id)
   if @is_using_finger { @aim = none }
+  if @stall.is_finished() { record_score(@puzzle.id, @stall) }
+}
+
+fn record_score(puzzle_id: Str, finished: Stall) {
+  @saved_scores.change(it => it.record(puzzle_id, finished))
+}
+
+// Choosing the puzzle that's under way carries on with it.
+pub fn open(chosen: Puzzle) {
+  if chosen.id == @puzzle.id and not @stall.is_finished() { return }
+  @puzzle = chosen
+  restart()
 }
 
 pub fn undo() {

@@ -13,3 +13,8 @@ pub fn pull(tab: BrowserTab, numbers: [Int]) {
 }
 
 pub fn caption(tab: BrowserTab) -> Text { tab.texts(css("#caption")).join("") }
+
+pub fn open_stall(tab: BrowserTab, number: Int) {
+  tab.click("Stalls")
+  tab.click(css("#stall-{number}"))
+}

@@ -7,6 +7,11 @@ fn stall(orders: Str, pyramid: Str) -> Stall {
   read_stall(pyramid.replace("\n", "/"), orders) else panic("a stall is written wrongly")
 }
 
+// Counts from 1, and gives none for a puzzle that isn't one of these.
+pub fn number(puzzle: Puzzle) -> Int? { (try all.find_where(level => level.id == puzzle.id)) + 1 }
+
+pub fn following(puzzle: Puzzle) -> Puzzle? { all.get(try number(puzzle)) }
+
 pub const all: List<Puzzle> = [
   Puzzle {
     id: "opening-time",

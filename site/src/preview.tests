@@ -1,5 +1,5 @@
 import test_tabs { css, open_blank_tab, open_tab }
-import ./helpers { caption, pull }
+import ./helpers { caption, open_stall, pull }
 
 with test_tabs
 
@@ -39,4 +39,16 @@ test "a finger previews with one tap, and pulls with a second on the same tomato
   expect caption(tab) == "Mei needs another 4 oz of red."
   tab.tap(css("#pull-1"))
   expect tab.texts(css("#pulls")) == ["1"]
+}
+
+test "the preview says what will ripen, and that tomato then does" {
+  tab = open_tab("/")
+  open_stall(tab, 5)
+  tab.hover(css("#pull-3"))
+  expect caption(tab).ends_with("bag. 1 tomato will ripen.")
+  expect tab.count(css(".ripens")) == 1 and tab.count(css(".ripens .is-orange")) == 1
+  expect tab.count(css("#tomato-8 .is-green")) == 1
+  pull(tab, [3])
+  expect tab.count(css("#tomato-8 .is-orange")) == 1
+  expect tab.count(css(".sparkle")) == 1 and tab.count(css("#tomato-8 .sparkle")) == 1
 }

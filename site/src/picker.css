@@ -1,0 +1,25 @@
+.picker { width: 44rem }
+h2 { margin: 0 }
+svg { width: 5rem }
+
+.tiles {
+  display: grid;
+  grid-template-columns: repeat(auto-fill, minmax(8rem, 1fr));
+  gap: 0.6rem;
+}
+
+.tile {
+  display: grid;
+  justify-content: center;
+  justify-items: center;
+  gap: 0.25rem;
+  padding: 0.7rem 0.3rem;
+  border: 2px solid #ecdbb8;
+  border-radius: var(--radius);
+  background: #fff;
+  font-size: 1.1rem;
+}
+
+.tile span { font-size: 0.85rem; font-weight: 600 }
+.tile:hover { border-color: var(--tomato) }
+.tile[aria-current] { border-color: var(--gold); background: #fff3cf }

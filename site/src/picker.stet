@@ -1,0 +1,49 @@
+// The dialog in which to choose a stall.
+import widgets/dialog
+import ./fruit { Fruit }
+import ./game
+import ./layout
+import ./levels
+import ./puzzle { Puzzle }
+import ./rating { Rating }
+
+pub view Picker(on.close) {
+  live earned = levels.all.sum(level => game.scores.stars_for(level))
+
+  fn choose(puzzle: Puzzle) {
+    game.open(puzzle)
+    on.close()
+  }
+
+  <dialog.Dialog class="picker" aria-label="The market" on.close={on.close()}>
+    <div class="row">
+      <h2>"The market"</h2>
+      <span id="earned" class="muted">"{@earned} of {levels.all.size * 3} stars"</span>
+      <button class="end" on.click={on.close()}>"Close"</button>
+    </div>
+    <div class="tiles">
+      for i, level in levels.all key level.id {
+        <button
+          id="stall-{i + 1}"
+          class="plain tile"
+          aria-current={if level.id == game.puzzle.id { "true" }}
+          on.click={choose(level)}
+        >
+          <Thumbnail puzzle={level}/>
+          <span>"{i + 1}. {level.title}"</span>
+          <Rating stars={game.scores.stars_for(level)}/>
+        </button>
+      }
+    </div>
+  </dialog.Dialog>
+}
+
+view Thumbnail(puzzle: Puzzle) {
+  <svg viewBox="50 70 700 620" aria-hidden="true">
+    for piece in layout.pieces(puzzle.opening) key piece.tomato.id {
+      <g transform="translate({piece.at.x} {piece.at.y}) scale({piece.diameter / 100.0})">
+        <Fruit ripeness={piece.tomato.ripeness}/>
+      </g>
+    }
+  </svg>
+}
