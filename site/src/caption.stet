@@ -13,6 +13,8 @@ pub view Caption() {
         and wording.preview(game.puzzle, game.stall, column) is some(text) {
       {text}
       if game.is_using_finger { " Tap again to pull." }
+    } else if game.shown_hint is some(answer) {
+      {wording.hint(game.puzzle, game.stall, answer)}
     } else {
       {wording.situation(game.puzzle, game.stall)}
     }

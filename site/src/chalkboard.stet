@@ -30,6 +30,9 @@ pub view Chalkboard() {
       <button disabled={@is_untouched} on.click={game.restart()}>
         <Icon name={icons.rotate_ccw}/>"Restart"
       </button>
+      <button disabled={game.stall.is_finished()} on.click={game.show_hint()}>
+        <Icon name={icons.lightbulb}/>"Hint"
+      </button>
     </div>
     <ol aria-label="The steps of ripeness">
       for ripeness in Ripeness.all {

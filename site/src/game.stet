@@ -1,9 +1,11 @@
 // The game that's being played.
 import storage
 import ./forecast
+import ./hint
 import ./levels
 import ./puzzle { Puzzle }
 import ./scores { Scores }
+import ./solver { Answer }
 import ./stall { Stall }
 
 live saved_scores = storage.slot("scores", Scores {})
@@ -19,6 +21,18 @@ pub var is_using_finger = false
 // The ids of the tomatoes that the last pull ripened.
 pub var just_ripened: List<Int> = []
 
+var last_hint = Answer.unknown
+var is_hint_shown = false
+pub live shown_hint: Answer? = if @is_hint_shown { @last_hint } else { none }
+pub live hinted_column = @shown_hint?.route()?.get(@stall.pulls.size)
+
+pub fn show_hint() {
+  if @stall.is_finished() { return }
+  @last_hint = hint.find(@puzzle, @stall, @last_hint)
+  @is_hint_shown = true
+  @aim = none
+}
+
 pub fn use_finger(is_finger: Bool) { @is_using_finger = is_finger }
 
 pub fn aim_at(column: Int) { @aim = column }
@@ -31,6 +45,7 @@ pub fn pull(column: Int) {
   rolls = forecast.rolls(@stall.pyramid, column)
   if not @stall.pull(column) { return }
   @just_ripened = rolls.filter(roll => roll.ripens).map(roll => roll.landed.id)
+  @is_hint_shown = false
   if @is_using_finger { @aim = none }
   if @stall.is_finished() { record_score(@puzzle.id, @stall) }
 }
@@ -43,6 +58,7 @@ fn record_score(puzzle_id: Str, finished: Stall) {
 pub fn open(chosen: Puzzle) {
   if chosen.id == @puzzle.id and not @stall.is_finished() { return }
   @puzzle = chosen
+  @last_hint = :unknown
   restart()
 }
 
@@ -58,4 +74,5 @@ fn rewind_to(pull_count: Int) {
     @puzzle.opening.after(@stall.pulls[..pull_count]) else panic("these pulls were made before")
   @aim = none
   @just_ripened = []
+  @is_hint_shown = false
 }

@@ -3,6 +3,7 @@ import ./customer { Customer }
 import ./forecast
 import ./puzzle { Puzzle }
 import ./pyramid { Row }
+import ./solver { Answer }
 import ./stall { Stall }
 
 pub fn shortage(puzzle: Puzzle, position: Int) -> Text {
@@ -33,6 +34,19 @@ pub fn preview(puzzle: Puzzle, stall: Stall, column: Int) -> Text? {
     fate
   } else {
     "{fate} {ripening.with_noun("tomato", "tomatoes")} will ripen."
+  }
+}
+
+pub fn hint(puzzle: Puzzle, stall: Stall, answer: Answer) -> Text {
+  match answer {
+    :impossible => "There's no way to finish from here. Undo, and ask again."
+    :unknown => "There's no clear way to finish from here. Undo, and ask again."
+    :shortest(route) | :found(route) => {
+      column = route[stall.pulls.size]
+      tomato = stall.pyramid.at(0, column) else panic("a route only pulls what's there")
+      goal = if route.size <= puzzle.par() { "make par" } else { "finish in {route.size} pulls" }
+      "Pull number {column + 1}, the {tomato.weight} oz {tomato.ripeness.label}. You can {goal}."
+    }
   }
 }
 

@@ -1,0 +1,40 @@
+import test_tabs { css, open_tab }
+import ./helpers { caption, open_stall, pull }
+import ./levels
+
+test "after any first pull, following the hints finishes in the pulls that they promise" {
+  level = levels.all[each(0..levels.all.size)]
+  var stall = level.opening.after([each(0..7)]) else return
+  var answer = find(level, stall, :unknown)
+  promised = answer.route()?.size else return
+  while not stall.is_finished() {
+    answer = find(level, stall, answer)
+    route = answer.route() else panic("the hints gave up")
+    expect stall.pull(route[stall.pulls.size])
+  }
+
+  expect stall.pulls.size == promised
+}
+
+test "a hint marks a tomato, until the next pull or undo" with test_tabs {
+  tab = open_tab("/")
+  tab.click("Hint")
+  expect caption(tab) == "Pull number 1, the 3 oz red. You can make par."
+  expect tab.count(css(".hinted")) == 1 and tab.count(css("#pull-1.hinted")) == 1
+  pull(tab, [5])
+  expect tab.count(css(".hinted")) == 0
+  tab.click("Hint")
+  expect caption(tab) == "Pull number 1, the 3 oz red. You can finish in 5 pulls."
+  tab.click("Undo")
+  expect tab.count(css(".hinted")) == 0
+}
+
+test "a hint says so when the fruit is there but can't be reached" with test_tabs {
+  tab = open_tab("/")
+  open_stall(tab, 5)
+
+  // The very ripe tomato drops to the corner, where it can't ripen a 7 twice.
+  pull(tab, [1])
+  tab.click("Hint")
+  expect caption(tab) == "There's no way to finish from here. Undo, and ask again."
+}
