@@ -23,3 +23,12 @@ svg { width: 5rem }
 .tile span { font-size: 0.85rem; font-weight: 600 }
 .tile:hover { border-color: var(--tomato) }
 .tile[aria-current] { border-color: var(--gold); background: #fff3cf }
+
+#daily {
+  display: flex;
+  gap: 0.7rem;
+  width: 100%;
+  background: linear-gradient(100deg, #d3ecf2, #fff3cf);
+}
+
+#daily span { font: 700 1.1rem var(--font-heading) }

@@ -1,5 +1,9 @@
 // The dialog in which to choose a stall.
+import icons { Icon }
+import locale
+import time
 import widgets/dialog
+import ./daily
 import ./fruit { Fruit }
 import ./game
 import ./layout
@@ -7,7 +11,10 @@ import ./levels
 import ./puzzle { Puzzle }
 import ./rating { Rating }
 
+fn today() -> time.Date { locale.local_date(Clock.now()) else time.date(Clock.now()) }
+
 pub view Picker(on.close) {
+  var todays_id = daily.id_for(today())
   live earned = levels.all.sum(level => game.scores.stars_for(level))
 
   fn choose(puzzle: Puzzle) {
@@ -21,6 +28,18 @@ pub view Picker(on.close) {
       <span id="earned" class="muted">"{@earned} of {levels.all.size * 3} stars"</span>
       <button class="end" on.click={on.close()}>"Close"</button>
     </div>
+    // The date is read again, since midnight may have passed while the dialog was open.
+    <button id="daily" class="plain tile" on.click={choose(daily.for_date(today()))}>
+      <Icon name={icons.sunrise}/>
+      <span>"Stall of the day"</span>
+      <small>
+        if game.scores.best.get(@todays_id) is some(best) {
+          "Done in {best} pulls"
+        } else {
+          "New today"
+        }
+      </small>
+    </button>
     <div class="tiles">
       for i, level in levels.all key level.id {
         <button

@@ -1,0 +1,28 @@
+import test_tabs { css, open_tab, wait }
+import ./helpers { pull }
+
+// This is the day on which a page test's clock starts.
+const today = Date { year: 2027, month: 3, day: 1 }
+
+test "every day for a year has a stall whose par can be made, and can't be beaten" {
+  set_time_limit(120s)
+  puzzle = for_date(today.plus_days(each(0..365)) else never)
+  expect puzzle.opening.after(puzzle.solution)?.is_finished() == true
+  expect 7 <= puzzle.par() <= 9
+  expect solver.solve(puzzle.opening, 1_000_000, max_pulls: puzzle.par() - 1) == :impossible
+}
+
+test "the stall of the day can be played, and the next day has another" with test_tabs {
+  tab = open_tab("/")
+  tab.click("Stalls")
+  tab.click(css("#daily"))
+  first_pyramid = tab.texts(css(".piece"))
+  pull(tab, for_date(today).solution.map(column => column + 1))
+  wait(2s)
+  tab.click("Choose a stall")
+  expect tab.texts(css("#daily small")) == ["Done in 8 pulls"]
+  wait(24h)
+  tab.click(css("#daily"))
+  expect tab.has_text(css(".chalkboard"), "2027-03-02") and tab.count(css("#best")) == 0
+  expect tab.texts(css(".piece")) != first_pyramid
+}
