@@ -1,8 +1,8 @@
 // The game that's being played.
 import storage
+import ./bookmark { Bookmark }
 import ./forecast
 import ./hint
-import ./levels
 import ./puzzle { Puzzle }
 import ./scores { Scores }
 import ./solver { Answer }
@@ -11,8 +11,10 @@ import ./stall { Stall }
 live saved_scores = storage.slot("scores", Scores {})
 pub live scores = @saved_scores.value
 
-pub var puzzle = levels.all[0]
-pub var stall = levels.all[0].opening
+// The bookmark is read only as the page opens, so that each tab can play its own game.
+live bookmark = storage.slot("bookmark", Bookmark {})
+pub var puzzle = @bookmark.value.puzzle()
+pub var stall = @bookmark.value.resume(@puzzle)
 
 // The column whose pull is being previewed.
 pub var aim: Int? = none
@@ -45,7 +47,7 @@ pub fn pull(column: Int) {
   rolls = forecast.rolls(@stall.pyramid, column)
   if not @stall.pull(column) { return }
   @just_ripened = rolls.filter(roll => roll.ripens).map(roll => roll.landed.id)
-  @is_hint_shown = false
+  note_change()
   if @is_using_finger { @aim = none }
   if @stall.is_finished() { record_score(@puzzle.id, @stall) }
 }
@@ -74,5 +76,10 @@ fn rewind_to(pull_count: Int) {
     @puzzle.opening.after(@stall.pulls[..pull_count]) else panic("these pulls were made before")
   @aim = none
   @just_ripened = []
+  note_change()
+}
+
+fn note_change() {
   @is_hint_shown = false
+  @bookmark.set(Bookmark { puzzle_id: @puzzle.id, pulls: @stall.pulls })
 }

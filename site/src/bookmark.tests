@@ -1,0 +1,38 @@
+import test_tabs { css, open_tab }
+import ./helpers { open_stall, pull }
+
+with test_tabs
+
+test "a reload carries on from the same place, and Undo still works" {
+  tab = open_tab("/")
+  open_stall(tab, 3)
+  tab.reload()
+  pull(tab, [2, 4])
+  tab.reload()
+  expect tab.texts(css("#scale, #title, #pulls")) == ["1 of 5 oz", "A little sauce", "2"]
+  tab.click("Undo")
+  tab.reload()
+  expect tab.texts(css("#scale, #pulls")) == ["0 of 5 oz", "1"]
+}
+
+test "an earlier day's stall can still be finished" {
+  tab = open_tab("/")
+  tab.store(:local, "bookmark", `{"puzzle_id":"2027-02-27","pulls":[0]}`)
+  tab.reload()
+  expect tab.has_text(css(".chalkboard"), "2027-02-27") and tab.texts(css("#pulls")) == ["1"]
+}
+
+test "a damaged bookmark starts afresh" {
+  tab = open_tab("/")
+  tab.store(
+    :local,
+    "bookmark",
+    each(
+      "nonsense",
+      `{"puzzle_id":"gone","pulls":[0]}`,
+      `{"puzzle_id":"opening-time","pulls":[0,-4]}`,
+    ),
+  )
+  tab.reload()
+  expect tab.texts(css("#title, #pulls")) == ["Opening time", "0"]
+}
