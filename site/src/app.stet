@@ -2,22 +2,29 @@ import icons { Icon }
 import ./caption { Caption }
 import ./chalkboard { Chalkboard }
 import ./game
+import ./help { Help }
+import ./keys
 import ./line { Line }
 import ./picker { Picker }
 import ./result { ResultCard }
 import ./scene { Scene }
 import ./town { Town }
 
-view Page() {
-  var is_picking = false
+type Panel = picker | help
 
-  <div class="market light">
+view Page() {
+  var panel: Panel? = none
+
+  <div class="market light" on.keydown={keys.press(event)}>
     <Town class="town"/>
     <header>
       <h1>"The Tomato Pyramid"</h1>
       <nav>
-        <button on.click={@is_picking = true}>
+        <button on.click={@panel = :picker}>
           <Icon name={icons.store}/><span>"Stalls"</span>
+        </button>
+        <button on.click={@panel = :help}>
+          <Icon name={icons.book_open}/><span>"How to play"</span>
         </button>
       </nav>
     </header>
@@ -29,7 +36,8 @@ view Page() {
       </div>
       <div class="board"><Chalkboard/></div>
     </main>
-    if game.stall.is_finished() { <ResultCard on.browse={@is_picking = true}/> }
-    if @is_picking { <Picker on.close={@is_picking = false}/> }
+    if game.stall.is_finished() { <ResultCard on.browse={@panel = :picker}/> }
+    if @panel == :picker { <Picker on.close={@panel = none}/> }
+    if @panel == :help { <Help on.close={@panel = none}/> }
   </div>
 }

@@ -5,7 +5,7 @@ import ./tomato { Tomato }
 
 pub const width = 800.0
 pub const height = 920.0
-const counter_top = 680.0
+pub const counter_top = 680.0
 const rack_side = 740.0
 const pulled_diameter = 62.0
 const root_three = 1.7320508
@@ -35,7 +35,7 @@ pub fn pieces(stall: Stall) -> List<Piece> {
   (stacked(stall.pyramid) + bagged(stall.bag) + sold + in_pot).sorted_by(piece => piece.tomato.id)
 }
 
-fn stacked(pyramid: Pyramid) -> List<Piece> {
+pub fn stacked(pyramid: Pyramid) -> List<Piece> {
   var found = List<Piece>()
   for row, places in pyramid.rows {
     for column, place in places {

@@ -1,6 +1,6 @@
 .picker { width: 44rem }
 h2 { margin: 0 }
-svg { width: 5rem }
+.thumbnail { width: 5rem }
 
 .tiles {
   display: grid;

@@ -4,9 +4,8 @@ import locale
 import time
 import widgets/dialog
 import ./daily
-import ./fruit { Fruit }
+import ./diagram { Diagram }
 import ./game
-import ./layout
 import ./levels
 import ./puzzle { Puzzle }
 import ./rating { Rating }
@@ -48,21 +47,11 @@ pub view Picker(on.close) {
           aria-current={if level.id == game.puzzle.id { "true" }}
           on.click={choose(level)}
         >
-          <Thumbnail puzzle={level}/>
+          <Diagram class="thumbnail" pyramid={level.opening.pyramid}/>
           <span>"{i + 1}. {level.title}"</span>
           <Rating stars={game.scores.stars_for(level)}/>
         </button>
       }
     </div>
   </dialog.Dialog>
-}
-
-view Thumbnail(puzzle: Puzzle) {
-  <svg viewBox="50 70 700 620" aria-hidden="true">
-    for piece in layout.pieces(puzzle.opening) key piece.tomato.id {
-      <g transform="translate({piece.at.x} {piece.at.y}) scale({piece.diameter / 100.0})">
-        <Fruit ripeness={piece.tomato.ripeness}/>
-      </g>
-    }
-  </svg>
 }

@@ -11,6 +11,9 @@ svg {
   overflow: visible;
 }
 
+.tag rect { fill: var(--cream); stroke: #5e3517; stroke-width: 2 }
+.tag text { fill: var(--soft-ink); font: 600 22px var(--font-sans); text-anchor: middle }
+
 .piece {
   transition:
     translate 380ms cubic-bezier(0.5, 0, 0.55, 1.25) var(--wait),

@@ -18,6 +18,15 @@ pub view Scene() {
       <defs><Shading/></defs>
       <Rack/>
       <Counter/>
+      for column in 0..@pyramid.width() {
+        <g
+          class="tag"
+          transform="translate({layout.center(@pyramid, 0, column).x} {layout.counter_top})"
+        >
+          <rect x="-17" y="6" width="34" height="31" rx="6"/>
+          <text y="30">"{column + 1}"</text>
+        </g>
+      }
       <Cat/>
       for piece in layout.pieces(game.stall) key piece.tomato.id {
         <g class="goods" class.sold={piece.is_sold}><RollingFruit piece={piece}/></g>

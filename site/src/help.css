@@ -1,0 +1,16 @@
+.help { width: 40rem }
+h2, figure { margin: 0 }
+.diagram { width: 100% }
+
+.examples {
+  display: grid;
+  grid-template-columns: repeat(3, 1fr);
+  gap: 0.6rem;
+}
+
+figcaption {
+  color: inherit;
+  font-weight: 600;
+  text-align: center;
+  text-wrap: balance;
+}
