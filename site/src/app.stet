@@ -8,6 +8,7 @@ import ./line { Line }
 import ./picker { Picker }
 import ./result { ResultCard }
 import ./scene { Scene }
+import ./sound
 import ./town { Town }
 
 type Panel = picker | help
@@ -25,6 +26,10 @@ view Page() {
         </button>
         <button on.click={@panel = :help}>
           <Icon name={icons.book_open}/><span>"How to play"</span>
+        </button>
+        <button aria-pressed={sound.is_on} on.click={sound.toggle()}>
+          <Icon name={if sound.is_on { icons.volume_2 } else { icons.volume_x }}/>
+          <span>"Sound"</span>
         </button>
       </nav>
     </header>

@@ -6,6 +6,7 @@ import ./hint
 import ./puzzle { Puzzle }
 import ./scores { Scores }
 import ./solver { Answer }
+import ./sound
 import ./stall { Stall }
 
 live saved_scores = storage.slot("scores", Scores {})
@@ -44,8 +45,10 @@ pub fn stop_aiming_at(column: Int) {
 }
 
 pub fn pull(column: Int) {
+  fate = @stall.fate(column) else return
   rolls = forecast.rolls(@stall.pyramid, column)
-  if not @stall.pull(column) { return }
+  _ = @stall.pull(column)
+  sound.play_pull(fate, rolls)
   @just_ripened = rolls.filter(roll => roll.ripens).map(roll => roll.landed.id)
   note_change()
   if @is_using_finger { @aim = none }
