@@ -26,3 +26,7 @@ dialog {
 }
 
 dialog h2 { font: 700 1.4rem/1.2 var(--font-heading) }
+
+@media (prefers-reduced-motion: reduce) {
+  * { animation: none !important; transition: none !important }
+}

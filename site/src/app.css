@@ -86,3 +86,18 @@ main {
   width: 100%;
   height: max(60dvh, 21vw);
 }
+
+@media (width < 60rem) {
+  main {
+    grid-template: "line" "stage" "board" / minmax(0, clamp(23rem, (100dvh - 22rem) * 0.87, 38rem));
+    align-content: start;
+    gap: 0.2rem;
+    padding: 1.6rem 0.5rem 1rem;
+  }
+}
+
+@media (width < 44rem) {
+  header { padding-inline: 0.5rem }
+  nav button { gap: 0; padding-inline: 0.65rem }
+  nav span { font-size: 0 }
+}

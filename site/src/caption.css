@@ -11,3 +11,7 @@ p {
 }
 
 .stuck { color: #fff; background: #9c1f12 }
+
+@media (width < 60rem) {
+  p { font-size: 0.88rem }
+}

@@ -70,3 +70,16 @@ li + li::before {
   position: absolute;
   left: -0.15em;
 }
+
+/* On a narrow screen, the score and the buttons come first, to be in sight with the pyramid. */
+@media (width < 60rem) {
+  .chalkboard { grid-template-columns: 2fr 3fr; gap: 0.5rem; padding: 0.6rem; border-width: 6px }
+  hgroup, p, ol { grid-column: 1 / -1 }
+  hgroup { display: flex; flex-flow: row-reverse wrap; align-items: baseline; justify-content: space-between }
+  hgroup h2 { margin-right: auto; font-size: 1.15rem }
+  dl, .tools { order: -1 }
+  dl { gap: 0; padding: 0; border: 0 }
+  dt { font-size: 0.68rem; letter-spacing: 0 }
+  dd { font-size: 1.6rem }
+  p, button { font-size: 0.85rem }
+}

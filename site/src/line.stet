@@ -30,12 +30,10 @@ view Request(order: Order, position: Int) {
   <li class.served={is_served} aria-current={if is_first { "step" }}>
     <Portrait class="portrait" customer={customer} is_happy={is_served}/>
     <div class="bubble">
-      <p class="who">"{customer.called}, for {dish(order.ripeness)}"</p>
+      <p class="who">{customer.called}<span class="dish">", for {dish(order.ripeness)}"</span></p>
       <p class="order">
         <Swatch ripeness={order.ripeness}/>
-        <span>
-          <b>"{order.weight} oz"</b> " " <span class="ripeness">{order.ripeness.label}</span>
-        </span>
+        <b>"{order.weight} oz"</b> " " <span class="ripeness">{order.ripeness.label}</span>
       </p>
       if game.stall.sold.get(position) is some(bag) {
         <p class="receipt"><Icon name={icons.check}/>"Sold: {as_sum(bag)}"</p>
