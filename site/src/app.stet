@@ -1,4 +1,5 @@
 import icons { Icon }
+import widgets/toasts
 import ./caption { Caption }
 import ./chalkboard { Chalkboard }
 import ./game
@@ -41,6 +42,7 @@ view Page() {
       </div>
       <div class="board"><Chalkboard/></div>
     </main>
+    <toasts.ToastList/>
     if game.stall.is_finished() { <ResultCard on.browse={@panel = :picker}/> }
     if @panel == :picker { <Picker on.close={@panel = none}/> }
     if @panel == :help { <Help on.close={@panel = none}/> }

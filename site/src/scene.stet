@@ -1,4 +1,5 @@
 // The picture of the stall, with a button over each tomato that's within reach.
+import widgets/toasts
 import ./customer { Customer }
 import ./fruit { Fruit, Shading }
 import ./furniture { Counter, Glass, Rack }
@@ -9,6 +10,16 @@ import ./pull_button { PullButton }
 import ./shelf { Cat, PaperBag, Pot, Scale }
 import ./wording
 
+const notice_time = 4s
+
+// Knocking again while the notice shows doesn't pile up another.
+action knock_on_glass() {
+  skip if running
+
+  toasts.show("That's behind the glass. Pull from the bottom row.", duration: notice_time)
+  await sleep(notice_time)
+}
+
 pub view Scene() {
   live pyramid = game.stall.pyramid
   live rail = (layout.center(@pyramid, 0, 0).y + layout.center(@pyramid, 1, 0).y) / 2.0
@@ -18,15 +29,7 @@ pub view Scene() {
       <defs><Shading/></defs>
       <Rack/>
       <Counter/>
-      for column in 0..@pyramid.width() {
-        <g
-          class="tag"
-          transform="translate({layout.center(@pyramid, 0, column).x} {layout.counter_top})"
-        >
-          <rect x="-17" y="6" width="34" height="31" rx="6"/>
-          <text y="30">"{column + 1}"</text>
-        </g>
-      }
+      for column in 0..@pyramid.width() { <NumberTag column={column}/> }
       <Cat/>
       for piece in layout.pieces(game.stall) key piece.tomato.id {
         <g class="goods" class.sold={piece.is_sold}><RollingFruit piece={piece}/></g>
@@ -34,7 +37,7 @@ pub view Scene() {
       <Pot count={game.stall.sauce.size}/>
       <Bags/>
       <Scale stall={game.stall}/>
-      <Glass bottom={@rail}/>
+      <g on.click={knock_on_glass()}><Glass bottom={@rail}/></g>
       <g class="marks" key={game.stall.pulls.size}>
         if game.aim is some(column) and game.stall.can_pull(column) {
           <Preview pyramid={@pyramid} column={column}/>
@@ -46,6 +49,15 @@ pub view Scene() {
     </ol>
     for column in 0..@pyramid.width() { <PullButton column={column}/> }
   </div>
+}
+
+view NumberTag(column: Int) {
+  x = layout.center(game.stall.pyramid, 0, column).x
+
+  <g class="tag" transform="translate({x} {layout.counter_top})">
+    <rect x="-17" y="6" width="34" height="31" rx="6"/>
+    <text y="30">"{column + 1}"</text>
+  </g>
 }
 
 view Bags() {

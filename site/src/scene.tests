@@ -39,3 +39,25 @@ test "the scale weighs the bag, and the pot counts the rest" {
   expect tab.texts(css("#pot, #scale")) == ["Sauce 2", "0 of 11 oz"]
   expect tab.texts(css(".sold .piece")) == ["3", "4"]
 }
+
+test "each button lies over the tomato that it pulls" {
+  tab = open_tab("/")
+  for column in 0..5 {
+    button = tab.bounding_box(css("#pull-{column + 1}"))
+    skin = tab.bounding_box(css("#tomato-{column} .skin"))
+    expect (button.x + button.width / 2.0 - skin.x - skin.width / 2.0).abs() < 1.0
+    expect (button.y + button.height / 2.0 - skin.y - skin.height / 2.0).abs() < 1.0
+  }
+}
+
+test "clicking fruit behind the glass pulls nothing, and says why just once" {
+  tab = open_tab("/")
+  tab.point_at(css("#scene"), 290.0, 250.0)
+  for _ in 0..2 {
+    tab.pointer_down()
+    tab.pointer_up()
+  }
+
+  expect tab.count(css(".toast")) == 1 and tab.has_text(css(".toast"), "behind the glass")
+  expect tab.texts(css("#pulls")) == ["0"]
+}
