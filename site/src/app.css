@@ -45,6 +45,7 @@ h1 {
 nav { display: flex; gap: 0.4rem }
 
 nav button {
+  outline-color: var(--ink);
   border: 2px solid var(--cream);
   color: var(--cream);
   background: #24502f;
@@ -52,9 +53,10 @@ nav button {
 
 nav button:hover { background: var(--leaf) }
 
+/* The stall is as large as the window's height allows, and 0.87 times as wide as it's tall. */
 main {
   --side: minmax(15rem, 20rem);
-  --stage: clamp(22rem, (100dvh - 8.8rem) * 0.87, 100vw - 38rem);
+  --stage: clamp(22rem, (100dvh - 8.8rem) * 0.87, 100vw - 36rem);
   display: grid;
   grid-template: "board stage line" / var(--side) var(--stage) var(--side);
   justify-content: center;
@@ -89,10 +91,15 @@ main {
 
 @media (width < 60rem) {
   main {
-    grid-template: "line" "stage" "board" / minmax(0, clamp(23rem, (100dvh - 22rem) * 0.87, 38rem));
+    grid-template: "line" "stage" "board" / minmax(0, 38rem);
     align-content: start;
     gap: 0.2rem;
     padding: 1.6rem 0.5rem 1rem;
+  }
+
+  .stage :global(.scene) {
+    max-width: max(19rem, (100dvh - 26rem) * 0.87);
+    margin-inline: auto;
   }
 }
 

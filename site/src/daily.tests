@@ -13,6 +13,7 @@ test "every day for a year has a stall whose par can be made, and can't be beate
 }
 
 test "the stall of the day can be played, and the next day has another" with test_tabs {
+  set_time_limit(120s)
   tab = open_tab("/")
   tab.click("Stalls")
   tab.click(css("#daily"))

@@ -5,7 +5,7 @@ import ./pyramid { Pyramid }
 
 // A small, still picture of a pyramid, which can show what pulling the column `aim` would do.
 pub view Diagram(pyramid: Pyramid, aim: Int? = none, ...svg) {
-  <svg viewBox="50 80 700 620" aria-hidden="true" ...>
+  <svg viewBox="50 70 700 630" aria-hidden="true" ...>
     for piece in layout.stacked(pyramid) key piece.tomato.id {
       <g transform="translate({piece.at.x} {piece.at.y}) scale({piece.diameter / 100.0})">
         <Fruit

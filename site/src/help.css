@@ -10,6 +10,7 @@ h2, figure { margin: 0 }
 
 figcaption {
   color: inherit;
+  font-size: clamp(0.8rem, 3vw, 1rem);
   font-weight: 600;
   text-align: center;
   text-wrap: balance;

@@ -5,6 +5,8 @@
   filter: drop-shadow(0 0 4px rgb(59 36 23 / 0.7));
 }
 
+.glowing { stroke: #ffe14d; stroke-width: 7 }
+
 .arrow {
   rotate: -30deg;
   fill: #fff;

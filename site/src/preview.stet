@@ -18,11 +18,11 @@ pub view Preview(pyramid: Pyramid, column: Int) {
 }
 
 view Rolling(roll: Roll) {
-  <circle class="rolling" r="50"/>
-  <path class="arrow" class.leftward={roll.to == roll.from} d="M-6 36H6V50H16L0 70-16 50H-6Z"/>
+  <circle class="rolling" class.glowing={roll.ripens} r="50"/>
+  <path class="arrow" class.leftward={roll.to == roll.from} d="M-6 41H6V53H16L0 72-16 53H-6Z"/>
   if roll.ripens {
-    <g class="ripens" transform="translate(-40 -4) scale(0.36)">
-      <circle r="60" fill="#fff"/>
+    <g class="ripens" transform="translate(-33 -8) scale(0.33)">
+      <circle r="62" fill="#ffe14d"/>
       <Fruit ripeness={roll.landed.ripeness}/>
     </g>
   }

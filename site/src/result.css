@@ -1,6 +1,6 @@
 .result { width: 27rem; text-align: center }
 .crowd, .row { display: flex; justify-content: center }
-h2 { font-size: 1.9rem }
+#praise { font-size: 1.9rem }
 p { text-wrap: balance }
 
 .face {

@@ -15,6 +15,7 @@ svg {
 .tag text { fill: var(--soft-ink); font: 600 22px var(--font-sans); text-anchor: middle }
 
 .piece {
+  animation: appear 250ms var(--wait) backwards;
   transition:
     translate 380ms cubic-bezier(0.5, 0, 0.55, 1.25) var(--wait),
     scale 380ms;

@@ -65,7 +65,7 @@ view Bags() {
 
   // Each bag is drawn behind the one before, and so appears when that one leaves.
   for position in reverse 0..game.stall.orders.size {
-    <g class="goods bag" class.sold={position < served} class.folded={position > served}>
+    <g class="goods" class.sold={position < served} class.folded={position > served}>
       <PaperBag name={Customer.in_line(game.puzzle, position).called}/>
     </g>
   }

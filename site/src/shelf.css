@@ -19,7 +19,8 @@ text {
   animation: puff 900ms 300ms backwards;
 }
 
-.breathing { animation: breathe 2s ease-in-out infinite alternate }
+/* The cat settles after a minute, so that an idle page stops repainting. */
+.breathing { animation: breathe 2s ease-in-out 30 alternate }
 
 @keyframes puff { from { opacity: 0; translate: 0 24px } }
 @keyframes breathe { to { scale: 1 1.07 } }

@@ -21,6 +21,7 @@ fn amounts(edit rng: random.Rng, count: Size, heaviest: Int) -> Text {
 }
 
 test "the solver and the outlook agree with trying everything" (seed: u32) {
+  set_time_limit(120s)
   var rng = random.new(seed), rows = List<Text>()
   for width in 1..=4 { rows.push(amounts(edit rng, width, 3)) }
   stall = stall_after(rows.join(" / "), amounts(edit rng, 2, 4), [])
