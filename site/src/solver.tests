@@ -4,10 +4,17 @@ import ./tomato { Ripeness }
 
 const no_limit = 1_000_000
 
-// Tries every sequence of pulls, with no estimates and no memory.
-fn fewest_pulls(stall: Stall) -> Int? {
-  if stall.is_finished() { return stall.pulls.size }
-  [0, 1, 2, 3].filter_map(column => fewest_pulls(try stall.after([column]))).min()
+// Tries every pull from every position, with no estimates.
+fn fewest_pulls(start: Stall) -> Int? {
+  var stalls: List<Stall> = [start]
+  while not stalls.is_empty() {
+    if stalls.any(stall => stall.is_finished()) { return stalls[0].pulls.size }
+    later = stalls.flat_map(stall => [0, 1, 2, 3].filter_map(column => stall.after([column])))
+    stalls =
+      Map.of(later, stall => ((stall.pyramid.rows, stall.sold.size, stall.bag), stall)).values()
+  }
+
+  none
 }
 
 // Few weights make for many ties, and for many orders that can be filled.
