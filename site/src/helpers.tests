@@ -18,3 +18,9 @@ pub fn open_stall(tab: BrowserTab, number: Int) {
   tab.click("Stalls")
   tab.click(css("#stall-{number}"))
 }
+
+pub fn share_a_center(tab: BrowserTab, one: Str, other: Str) -> Bool {
+  (a, b) = (tab.bounding_box(css(one)), tab.bounding_box(css(other)))
+  (a.x - b.x + (a.width - b.width) / 2.0).abs() < 1.0
+    and (a.y - b.y + (a.height - b.height) / 2.0).abs() < 1.0
+}

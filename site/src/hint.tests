@@ -38,3 +38,16 @@ test "a hint says so when the fruit is there but can't be reached" with test_tab
   tab.click("Hint")
   expect caption(tab) == "There's no way to finish from here. Undo, and ask again."
 }
+
+test "a hint for one stall isn't given at the next" with test_tabs {
+  tab = open_tab("/")
+  pull(tab, [5])
+  tab.click("Hint")
+  open_stall(tab, 6)
+  pull(tab, [5])
+  tab.click("Hint")
+  advice = caption(tab)
+  tab.reload()
+  tab.click("Hint")
+  expect caption(tab) == advice
+}

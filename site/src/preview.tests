@@ -1,5 +1,5 @@
 import test_tabs { css, open_blank_tab, open_tab }
-import ./helpers { caption, open_stall, pull }
+import ./helpers { caption, open_stall, pull, share_a_center }
 
 with test_tabs
 
@@ -47,7 +47,7 @@ test "the preview says what will ripen, and that tomato then does" {
   tab.hover(css("#pull-3"))
   expect caption(tab).ends_with("bag. 1 tomato will ripen.")
   expect tab.count(css(".ripens")) == 1 and tab.count(css(".ripens .is-orange")) == 1
-  expect tab.count(css("#tomato-8 .is-green")) == 1
+  expect share_a_center(tab, ".glowing", "#tomato-8 .is-green .skin")
   pull(tab, [3])
   expect tab.count(css("#tomato-8 .is-orange")) == 1
   expect tab.count(css(".sparkle")) == 1 and tab.count(css("#tomato-8 .sparkle")) == 1

@@ -1,5 +1,5 @@
 import test_tabs { BrowserTab, css, open_tab }
-import ./helpers { pull }
+import ./helpers { pull, share_a_center }
 
 with test_tabs
 
@@ -34,7 +34,7 @@ test "the scale weighs the bag, and the pot counts the rest" {
   pull(tab, [1, 3, 5])
   expect tab.texts(css("#pot, #scale")) == ["Sauce 2", "3 of 7 oz"]
   expect place(tab, 2) == "translate: 160px 846px" and place(tab, 0) == "translate: 596px 764px"
-  expect tab.count(css(".sold")) == 0
+  expect tab.count(css(".sold")) == 0 and tab.texts(css(".folded")) == ["Tomás"]
   pull(tab, [4])
   expect tab.texts(css("#pot, #scale")) == ["Sauce 2", "0 of 11 oz"]
   expect tab.texts(css(".sold .piece")) == ["3", "4"]
@@ -43,11 +43,17 @@ test "the scale weighs the bag, and the pot counts the rest" {
 test "each button lies over the tomato that it pulls" {
   tab = open_tab("/")
   for column in 0..5 {
-    button = tab.bounding_box(css("#pull-{column + 1}"))
-    skin = tab.bounding_box(css("#tomato-{column} .skin"))
-    expect (button.x + button.width / 2.0 - skin.x - skin.width / 2.0).abs() < 1.0
-    expect (button.y + button.height / 2.0 - skin.y - skin.height / 2.0).abs() < 1.0
+    expect share_a_center(tab, "#pull-{column + 1}", "#tomato-{column} .skin")
   }
+
+  expect tab.texts(css(".tag")) == ["1", "2", "3", "4", "5"]
+}
+
+test "a screen reader is told each row, with its holes" {
+  tab = open_tab("/")
+  pull(tab, [2])
+  expect tab.texts(css("#scene li"))[2..]
+    == ["2 oz orange, 5 oz orange, 3 oz red", "6 oz red, 8 oz green", "empty"]
 }
 
 test "clicking fruit behind the glass pulls nothing, and says why just once" {

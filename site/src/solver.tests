@@ -59,3 +59,8 @@ test "a tomato counts as stock if it could still ripen" {
   expect supply.outlook(stall_after("5o / 1g 2g", "5r", [])) == :short_for(0)
   expect supply.outlook(stall_after("5g / 1v 2g", "5r", [])) == :short_for(0)
 }
+
+test "positions differ if only their bags do" {
+  expect position(stall_after("2r 3r 1r", "4r", [0, 1]))
+    != position(stall_after("2r 3r 1r", "4r", [1, 0]))
+}
