@@ -10,6 +10,7 @@ test "pointing at a tomato shows its avalanche and where it would go" {
 
   // The 9 rolls left, the 7 rolls right, and then the 2 and the 6 slide down the left side.
   expect tab.count(css(".arrow")) == 4 and tab.count(css(".leftward")) == 3
+  expect share_a_center(tab, ".marks > g:nth-child(3) .rolling", "#tomato-9 .skin")
   tab.hover(css("#pull-1"))
   expect caption(tab) == "This goes in Mei's bag."
   tab.hover(css("h1"))
