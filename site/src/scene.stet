@@ -37,7 +37,7 @@ pub view Scene() {
       <Pot count={game.stall.sauce.size}/>
       <Bags/>
       <Scale stall={game.stall}/>
-      <g on.click={knock_on_glass()}><Glass bottom={@rail}/></g>
+      <g role="presentation" on.click={knock_on_glass()}><Glass bottom={@rail}/></g>
       <g class="marks" key={game.stall.pulls.size}>
         if game.aim is some(column) and game.stall.can_pull(column) {
           <Preview pyramid={@pyramid} column={column}/>
