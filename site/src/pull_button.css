@@ -14,4 +14,4 @@ button {
   animation: beckon 600ms ease-in-out infinite alternate;
 }
 
-@keyframes beckon { to { box-shadow: 0 0 0 3px #fff, 0 0 0 5px #1f78d1, 0 0 6px 2px #7cc0ff } }
+@keyframes beckon { to { opacity: 0.55 } }
