@@ -1,5 +1,5 @@
 import test_tabs { css, open_tab, wait }
-import ./helpers { pull }
+import ./helpers { fingerprint, pull }
 
 // This is the day on which a page test's clock starts.
 const today = Date { year: 2027, month: 3, day: 1 }
@@ -10,6 +10,22 @@ test "every day for a year has a stall whose par can be made, and can't be beate
   expect puzzle.opening.after(puzzle.solution)?.is_finished() == true
   expect 7 <= puzzle.par() <= 9
   expect solver.solve(puzzle.opening, 1_000_000, max_pulls: puzzle.par() - 1) == :impossible
+}
+
+// Scores are saved by date. If this fails, take back the change to the generator or the solver.
+test "a date's stall never changes" {
+  set_time_limit(120s)
+  new_year = Date { year: 2027, month: 1, day: 1 }
+  weekly = List.filled_by(53, week => for_date(new_year.plus_days(week * 7) else never))
+  expect fingerprint(weekly) == "67d058bde128e48a"
+}
+
+test "the stall of 2027-01-08 keeps its orders and its par" with test_tabs {
+  tab = open_tab("/")
+  tab.store(:local, "bookmark", `{"puzzle_id":"2027-01-08","pulls":[]}`)
+  tab.reload()
+  expect tab.texts(css("#par")) == ["8"]
+  expect tab.texts(css(".order")) == ["1 oz red", "5 oz green", "7 oz very ripe", "19 oz orange"]
 }
 
 test "the stall of the day can be played, and the next day has another" with test_tabs {

@@ -1,3 +1,4 @@
+import ./helpers { fingerprint }
 import ./solver
 
 test "each stall's solution serves everyone" {
@@ -13,3 +14,6 @@ test "no stall can be cleared in fewer pulls than its par" {
 }
 
 test "no two stalls share a score" { expect Set.of(all.map(level => level.id)).size == all.size }
+
+// Scores are saved by id, and would mean nothing against another pyramid.
+test "a numbered stall never changes" { expect fingerprint(all[..12]) == "6a175a77b6820e44" }
