@@ -1,4 +1,4 @@
-import test_tabs { css, open_tab }
+import test_tabs { BrowserTab, css, open_tab }
 import ./helpers { caption, open_stall, pull }
 import ./levels
 
@@ -50,4 +50,59 @@ test "a hint for one stall isn't given at the next" with test_tabs {
   tab.reload()
   tab.click("Hint")
   expect caption(tab) == advice
+}
+
+fn ask(tab: BrowserTab) -> Text {
+  tab.click("Hint")
+  caption(tab)
+}
+
+test "after Undo, the hint doesn't repeat the mistake" with test_tabs {
+  tab = open_tab("/")
+  pull(tab, [4, 5])
+  expect ask(tab) == "Pull number 1, the 3 oz red. You can finish in 5 pulls."
+  tab.click("Undo")
+  expect ask(tab) == "Pull number 1, the 3 oz red. You can make par."
+  expect tab.count(css(".hinted")) == 1 and tab.count(css("#pull-1.hinted")) == 1
+}
+
+test "after Restart, the hint doesn't repeat the mistake" with test_tabs {
+  tab = open_tab("/")
+  pull(tab, [4, 5])
+  tab.click("Hint")
+  tab.click("Restart")
+  pull(tab, [4])
+  expect ask(tab) == "Pull number 1, the 3 oz red. You can make par."
+}
+
+test "after Undo, the hint sees the pull that ends the game" with test_tabs {
+  tab = open_tab("/")
+  open_stall(tab, 7)
+  pull(tab, [2, 2, 1, 1, 4, 5, 5])
+  expect ask(tab).ends_with("You can finish in 8 pulls.")
+  tab.click("Undo")
+  expect ask(tab) == "Pull number 2, the 3 oz very ripe. You can finish in 7 pulls."
+}
+
+test "after Undo, following the hints takes the shorter way" with test_tabs {
+  tab = open_tab("/")
+  open_stall(tab, 3)
+  pull(tab, [2, 4, 2, 2, 4])
+  expect ask(tab).ends_with("You can finish in 7 pulls.")
+  tab.click("Undo")
+  expect ask(tab).ends_with("You can finish in 6 pulls.")
+  expect tab.count(css("#pull-2.hinted, #pull-3.hinted")) == 1
+  tab.click(css(".hinted"))
+  tab.click("Hint")
+  tab.click(css(".hinted"))
+  expect caption(tab) == "Everyone is served!" and tab.texts(css("#pulls")) == ["6"]
+}
+
+test "a hint that's being followed gives way to a shorter one" with test_tabs {
+  tab = open_tab("/")
+  open_stall(tab, 12)
+  pull(tab, [3, 1])
+  expect ask(tab).ends_with("You can finish in 16 pulls.")
+  tab.click(css(".hinted"))
+  expect ask(tab).ends_with("You can finish in 14 pulls.")
 }
