@@ -6,11 +6,17 @@ import ./stall { Stall }
 // This keeps a search of the largest stall to a fraction of a second.
 const search_width = 300
 
-// While the player follows the solution or the `earlier` hint, that still stands. A new search
-// might miss it, and a run of hints should never change its mind.
+// The `earlier` hint stands while the player is on its route, since a new search might miss it.
+// But it was worked out for another position, so it gives way if there's a shorter route from here.
 pub fn find(puzzle: Puzzle, stall: Stall, earlier: Answer) -> Answer {
+  fresh = find_afresh(puzzle, stall)
+  route = earlier.route() else return fresh
+  if not continues(route, stall) { return fresh }
+  if fresh.route() is some(other) and other.size < route.size { fresh } else { :found(route) }
+}
+
+fn find_afresh(puzzle: Puzzle, stall: Stall) -> Answer {
   if continues(puzzle.solution, stall) { return :shortest(puzzle.solution) }
-  if earlier.route() is some(route) and continues(route, stall) { return earlier }
   solver.solve(stall, search_width)
 }
 
