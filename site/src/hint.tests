@@ -106,3 +106,29 @@ test "a hint that's being followed gives way to a shorter one" with test_tabs {
   tab.click(css(".hinted"))
   expect ask(tab).ends_with("You can finish in 14 pulls.")
 }
+
+// A search from where this leaves the player is cut short, and takes 16 pulls.
+fn follow_a_promise_of_15(tab: BrowserTab) {
+  open_stall(tab, 12)
+  pull(tab, [1, 2])
+  expect ask(tab).ends_with("You can finish in 15 pulls.")
+  tab.click(css(".hinted"))
+  tab.click("Hint")
+  tab.click(css(".hinted"))
+}
+
+test "a promise outlasts a hint for a pull that's then undone" with test_tabs {
+  tab = open_tab("/")
+  follow_a_promise_of_15(tab)
+  pull(tab, [1])
+  tab.click("Hint")
+  tab.click("Undo")
+  expect ask(tab).ends_with("You can finish in 15 pulls.")
+}
+
+test "a promise outlasts a reload" with test_tabs {
+  tab = open_tab("/")
+  follow_a_promise_of_15(tab)
+  tab.reload()
+  expect ask(tab).ends_with("You can finish in 15 pulls.")
+}
