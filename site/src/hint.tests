@@ -132,3 +132,58 @@ test "a promise outlasts a reload" with test_tabs {
   tab.reload()
   expect ask(tab).ends_with("You can finish in 15 pulls.")
 }
+
+// The ways to leave a position and come back to it.
+type Interruption = reload | wrong_turn | step_back | replay
+
+fn interrupt(tab: BrowserTab, interruption: Interruption, pulled: [Int]) {
+  match interruption {
+    :reload => tab.reload()
+    :wrong_turn => {
+      number = [1, 2, 3, 4, 5, 6, 7].first_where(it => tab.count(css("#pull-{it}")) == 1) else never
+      pull(tab, [number])
+      if tab.is_enabled("Hint") { tab.click("Hint") }
+      tab.click("Undo")
+    }
+    :step_back => {
+      tab.click("Undo")
+      tab.click("Hint")
+      pull(tab, pulled[pulled.size - 1..])
+    }
+    :replay => {
+      tab.click("Restart")
+      tab.click("Hint")
+      pull(tab, pulled)
+    }
+  }
+}
+
+// Reads which number to pull, and how many pulls are promised, from a hint that's over par.
+fn read_hint(text: Str) -> (Int, Int) {
+  numbers = text.replace(",", "").words().list().filter_map(word => word.to_int())
+  [number, _, promise] = numbers else panic("the hints gave up")
+  (number, promise)
+}
+
+test "however the player is interrupted, following the hints keeps every promise" with test_tabs {
+  set_time_limit(5m)
+  interruption = Interruption.all[each(0..Interruption.all.size)]
+
+  // After these openings, a later search can do worse than an earlier one.
+  var pulled: List<Int> = each([1, 7], [4, 5])
+  var least_promised = Int.max_value()
+  tab = open_tab("/")
+  tab.click("Sound")  // Without sound, the test needs no Chromium.
+  open_stall(tab, 12)
+  pull(tab, pulled)
+  while caption(tab) != "Everyone is served!" {
+    interrupt(tab, interruption, pulled)
+    (number, promise) = read_hint(ask(tab))
+    expect pulled.size < promise <= least_promised
+    least_promised = promise
+    pull(tab, [number])
+    pulled.push(number)
+  }
+
+  expect tab.texts(css("#pulls")) == ["{least_promised}"]
+}
