@@ -25,6 +25,7 @@ The brief left these open, and they were decided here:
 - Customers are served in turn. A tomato that fits the open bag always goes in, and any other goes in the sauce pot.
 - Par is the fewest pulls possible, and earns three stars. Up to two more pulls earn two. Undo and hints are free.
 - A hint never promises more pulls than a freshly loaded page would in the same position.
+- If you follow the hints, you finish in no more pulls than any of them promised. A promise outlasts Undo, Restart and a reload, and holds whenever you're back on its way, until you open another stall.
 - A stall never changes its pyramid, its orders or its par, since scores are saved against it. That goes for each date's stall too.
 
 ## What's proved

@@ -1,5 +1,5 @@
 import test_tabs { css, open_tab }
-import ./helpers { open_stall, pull }
+import ./helpers { caption, open_stall, pull }
 
 with test_tabs
 
@@ -35,4 +35,13 @@ test "a damaged bookmark starts afresh" {
   )
   tab.reload()
   expect tab.texts(css("#title, #pulls")) == ["Opening time", "0"]
+}
+
+test "a saved route that doesn't finish the stall is never hinted" {
+  tab = open_tab("/")
+  routes = each("[[]]", "[[4]]", "[[9,9]]", "[[-1]]")
+  tab.store(:local, "bookmark", `{"puzzle_id":"opening-time","pulls":[],"promised":` + routes + `}`)
+  tab.reload()
+  tab.click("Hint")
+  expect caption(tab) == "Pull number 1, the 3 oz red. You can make par."
 }

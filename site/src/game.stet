@@ -24,15 +24,20 @@ pub var is_using_finger = false
 // The ids of the tomatoes that the last pull ripened.
 pub var just_ripened: List<Int> = []
 
-var last_hint = Answer.unknown
-var is_hint_shown = false
-pub live shown_hint: Answer? = if @is_hint_shown { @last_hint } else { none }
+// Every route that a hint has offered since this puzzle was opened.
+var promised = @bookmark.value.routes_for(@puzzle)
+pub var shown_hint: Answer? = none
 pub live hinted_column = @shown_hint?.route()?.get(@stall.pulls.size)
 
 pub fn show_hint() {
   if @stall.is_finished() { return }
-  @last_hint = hint.find(@puzzle, @stall, @last_hint)
-  @is_hint_shown = true
+  answer = hint.find(@puzzle, @stall, @promised)
+  if answer.route() is some(route) and not @promised.has(route) {
+    @promised.push(route)
+    save_bookmark()
+  }
+
+  @shown_hint = answer
   @aim = none
 }
 
@@ -63,7 +68,7 @@ fn record_score(puzzle_id: Str, finished: Stall) {
 pub fn open(chosen: Puzzle) {
   if chosen.id == @puzzle.id and not @stall.is_finished() { return }
   @puzzle = chosen
-  @last_hint = :unknown
+  @promised = []
   restart()
 }
 
@@ -83,6 +88,10 @@ fn rewind_to(pull_count: Int) {
 }
 
 fn note_change() {
-  @is_hint_shown = false
-  @bookmark.set(Bookmark { puzzle_id: @puzzle.id, pulls: @stall.pulls })
+  @shown_hint = none
+  save_bookmark()
+}
+
+fn save_bookmark() {
+  @bookmark.set(Bookmark { puzzle_id: @puzzle.id, pulls: @stall.pulls, promised: @promised })
 }

@@ -6,13 +6,20 @@ import ./stall { Stall }
 // This keeps a search of the largest stall to a fraction of a second.
 const search_width = 300
 
-// The `earlier` hint stands while the player is on its route, since a new search might miss it.
-// But it was worked out for another position, so it gives way if there's a shorter route from here.
-pub fn find(puzzle: Puzzle, stall: Stall, earlier: Answer) -> Answer {
+// The routes that earlier hints `promised` still count, since a new search might miss them. But
+// they were worked out for other positions, so they give way to a shorter route from here.
+pub fn find(puzzle: Puzzle, stall: Stall, promised: [List<Int>]) -> Answer {
+  // A player who is on a promised route is never sent a longer way, or left without one.
+  claim every route in promised {
+    if route.size > stall.pulls.size and route[..stall.pulls.size] == stall.pulls {
+      promises_at_most(result, route.size)
+    }
+  }
+
   fresh = find_afresh(puzzle, stall)
-  route = earlier.route() else return fresh
-  if not continues(route, stall) { return fresh }
-  if fresh.route() is some(other) and other.size < route.size { fresh } else { :found(route) }
+  open_routes = promised.filter(route => continues(route, stall))
+  best = open_routes.min_by(route => route.size) else return fresh
+  if fresh.route() is some(route) and route.size < best.size { fresh } else { :found(best) }
 }
 
 fn find_afresh(puzzle: Puzzle, stall: Stall) -> Answer {
@@ -30,8 +37,8 @@ spec fn promises_at_most(answer: Answer, pulls: Int) -> Bool {
 }
 
 // Whatever was hinted before, a hint is as good as if it were the first to be asked for.
-pub proof fn asking_never_spoils_a_later_hint(puzzle: Puzzle, stall: Stall, earlier: Answer) {
-  claim if find(puzzle, stall, :unknown).route() is some(fresh) {
-    promises_at_most(find(puzzle, stall, earlier), fresh.size)
+pub proof fn asking_never_spoils_a_later_hint(puzzle: Puzzle, stall: Stall, promised: [List<Int>]) {
+  claim if find(puzzle, stall, []).route() is some(fresh) {
+    promises_at_most(find(puzzle, stall, promised), fresh.size)
   }
 }

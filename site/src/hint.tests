@@ -5,15 +5,15 @@ import ./levels
 test "after any first pull, following the hints finishes in the pulls that they promise" {
   level = levels.all[each(0..levels.all.size)]
   var stall = level.opening.after([each(0..7)]) else return
-  var answer = find(level, stall, :unknown)
-  promised = answer.route()?.size else return
+  first = find(level, stall, []).route() else return
+  var promised: List<List<Int>> = [first]
   while not stall.is_finished() {
-    answer = find(level, stall, answer)
-    route = answer.route() else panic("the hints gave up")
+    route = find(level, stall, promised).route() else panic("the hints gave up")
+    promised.push(route)
     expect stall.pull(route[stall.pulls.size])
   }
 
-  expect stall.pulls.size == promised
+  expect stall.pulls.size == first.size
 }
 
 test "a hint marks a tomato, until the next pull or undo" with test_tabs {
