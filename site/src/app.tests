@@ -1,5 +1,6 @@
-import test_tabs { BoundingBox, BrowserTab, css, open_tab }
+import test_tabs { BoundingBox, BrowserTab, css, open_blank_tab, open_tab }
 import ./helpers { open_stall }
+import ./levels
 
 with test_tabs
 
@@ -24,7 +25,12 @@ fn is_on_screen(box: BoundingBox, width: Int, height: Int) -> Bool {
 // Names each part that's needed to play, and is off the screen or under another.
 fn out_of_view(tab: BrowserTab, width: Int, height: Int) -> List<Text> {
   var parts = List<(Str, BoundingBox)>(), faults = List<Text>()
-  for name in [".piece .skin", ".tag", ".bubble", "#caption", "#pulls", ".tools button", "header"] {
+  counter = tab.bounding_boxes(css(".tag"))[0]
+  for box in tab.bounding_boxes(css(".goods:not(.sold) .skin")) {
+    if box.y < counter.y { parts.push(("the pyramid", box)) }
+  }
+
+  for name in [".tag", ".bubble", "#caption", "#pulls", ".tools button", "header"] {
     boxes = tab.bounding_boxes(css(name))
     if boxes.is_empty() { faults.push("{name} is missing") }
     for box in boxes { parts.push((name, box)) }
@@ -47,6 +53,56 @@ test "the largest stall is all in view on a phone held sideways" {
   open_stall(tab, 12)
   expect [".piece", ".order", ".tools button"].map(part => tab.count(css(part))) == [28, 5, 3]
   expect out_of_view(tab, 844, 390) == []
+}
+
+// These run from the smallest phone to the widest, and two have lost height to the browser's bars.
+const sideways_phones: List<(Int, Int)> = [
+  (568, 320), (667, 375), (740, 300), (844, 340), (844, 390), (932, 430), (998, 448),
+]
+
+fn open_phone(width: Int, height: Int) -> BrowserTab {
+  tab = open_blank_tab()
+  tab.add_touch_screen()
+  tab.set_reduced_motion(true)
+  tab.resize(width, height)
+  tab.visit("/")
+  tab
+}
+
+// This is the height of a line of 12 px type.
+const least_readable_height = 13.5
+
+test "every stall is in view and readable, on any phone held sideways" {
+  set_time_limit(120s)
+  (width, height) = sideways_phones[each(0..sideways_phones.size)]
+  tab = open_phone(width, height)
+  for tile in List.filled_by(levels.all.size, i => "#stall-{i + 1}") + ["#daily"] {
+    tab.click("Stalls")
+    tab.click(css(tile))
+    expect out_of_view(tab, width, height) == [] and not tab.overflows_horizontally(css("html"))
+    for weight in tab.bounding_boxes(css(".piece text, .order b")) {
+      expect weight.height >= least_readable_height
+    }
+  }
+}
+
+test "the game stays in view as it's played, on any phone held sideways" {
+  set_time_limit(120s)
+  (width, height) = sideways_phones[each(0..sideways_phones.size)]
+  tab = open_phone(width, height)
+  open_stall(tab, 12)
+  for column in levels.all[11].solution {
+    tab.tap("Hint")
+    expect out_of_view(tab, width, height) == []
+    tab.tap(css("#pull-{column + 1}"))
+    expect out_of_view(tab, width, height) == []
+    tab.tap(css("#pull-{column + 1}"))
+  }
+
+  // A best score now crowds the buttons.
+  tab.tap("Restart")
+  expect tab.texts(css("#best")) == ["11"] and out_of_view(tab, width, height) == []
+  expect not tab.overflows_horizontally(css(".chalkboard"))
 }
 
 test "clicking about at random breaks nothing" {
