@@ -4,6 +4,8 @@ A puzzle of small avalanches, in HTML and SVG. You run a market stall, and each 
 
 Point at a tomato in the bottom row to see its avalanche, and click to pull it. On a touch screen, tap once to look and again to pull. The number keys pull too, Z undoes, R restarts and H gives a hint. Your browser keeps your best scores and the game that you're in.
 
+On a phone held sideways, the whole pyramid, the orders, the caption, the count of pulls and the three buttons are in view together. The advice and the ripeness key may need scrolling, and on the shortest screens so may the shelf under the counter.
+
 It's written in Stet, whose pages are experimental. It has only been tried in Chromium.
 
     stet run --watch    # serves the page, and needs Node 22.15 or later

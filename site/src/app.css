@@ -89,7 +89,8 @@ main {
   height: max(60dvh, 21vw);
 }
 
-@media (width < 60rem) {
+/* The largest phones are wider than 60rem when they're held sideways. */
+@media (width < 60rem), (pointer: coarse) and (height < 32rem) {
   main {
     grid-template: "line" "stage" "board" / minmax(0, 38rem);
     align-content: start;
@@ -100,6 +101,26 @@ main {
   .stage :global(.scene) {
     max-width: max(19rem, (100dvh - 26rem) * 0.87);
     margin-inline: auto;
+  }
+
+  /* On a phone held sideways, the stall stands under a slim awning, with all the rest beside it. */
+  @media (orientation: landscape) and (height < 32rem) {
+    header { padding-block: 0.2rem 0 }
+    header::after { height: 10px; mask-image: radial-gradient(24px 9px at 50% 0, #000 97%, transparent) }
+    h1 { font-size: 0.95rem }
+
+    /* Any narrower and the weights are hard to read, so it's the shelf that goes off the screen. */
+    main {
+      --stage: max(16rem, min((100dvh - 4.1rem) * 0.87, 45vw));
+      grid-template: "scene line" "scene caption" "scene board" 1fr / var(--stage) minmax(0, 38rem);
+      align-items: start;
+      gap: 0.2rem 0.5rem;
+      padding-block: 0.9rem 0.25rem;
+    }
+
+    .stage { display: contents }
+    .stage :global(.scene) { grid-area: scene; max-width: none; margin-inline: 0 }
+    .caption { grid-area: caption }
   }
 }
 

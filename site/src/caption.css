@@ -12,6 +12,6 @@ p {
 
 .stuck { color: #fff; background: #9c1f12 }
 
-@media (width < 60rem) {
+@media (width < 60rem), (pointer: coarse) and (height < 32rem) {
   p { font-size: 0.88rem }
 }

@@ -72,7 +72,7 @@ li + li::before {
 }
 
 /* On a narrow screen, the score and the buttons come first, to be in sight with the pyramid. */
-@media (width < 60rem) {
+@media (width < 60rem), (pointer: coarse) and (height < 32rem) {
   .chalkboard { grid-template-columns: 2fr 3fr; gap: 0.5rem; padding: 0.6rem; border-width: 6px }
   hgroup, p, ol { grid-column: 1 / -1 }
   hgroup { display: flex; flex-flow: row-reverse wrap; align-items: baseline; justify-content: space-between }
@@ -82,4 +82,9 @@ li + li::before {
   dt { font-size: 0.68rem; letter-spacing: 0 }
   dd { font-size: 1.6rem }
   p, button { font-size: 0.85rem }
+
+  /* Beside the stall on a small phone, three scores would run together. */
+  @media (orientation: landscape) and (height < 32rem) {
+    dd { font-size: min(1.6rem, 3.2vw) }
+  }
 }

@@ -73,7 +73,7 @@ progress { flex: 1; width: 0; min-width: 0 }
 @keyframes hop { 40% { translate: 0 -12px; rotate: -6deg } }
 
 /* On a narrow screen, the customers stand side by side above the stall. */
-@media (width < 60rem) {
+@media (width < 60rem), (pointer: coarse) and (height < 32rem) {
   ol { grid-auto-flow: column; grid-auto-columns: minmax(0, 9rem); justify-content: center; gap: 0.4rem }
   li, li[aria-current] { --face: 3rem; grid-template: auto 1fr / minmax(0, 1fr); align-items: stretch; gap: 0 }
   .portrait { z-index: 1; justify-self: center; margin-bottom: -0.5rem; border-width: 2px }
