@@ -2,7 +2,7 @@
 
 A puzzle of small avalanches, in HTML and SVG. You run a market stall, and each customer wants an exact weight of tomatoes at one ripeness. Pull fruit from the bottom of the pyramid, plan what rolls down, and serve everyone in as few pulls as you can. There are twelve stalls, and a new one each day.
 
-Point at a tomato in the bottom row to see its avalanche, and click to pull it. On a touch screen, tap once to look and again to pull. The number keys pull too, Z undoes, R restarts and H gives a hint. Your browser keeps your best scores and the game that you're in.
+Point at a tomato in the bottom row to see its avalanche, and click to pull it. On a touch screen, tap once to look and again to pull. The number keys pull too, Z undoes, R restarts and H gives a hint. Your browser keeps your best scores and the game that you're in, with what its hints promised.
 
 On a phone held sideways, the whole pyramid, the orders, the caption, the count of pulls and the three buttons are in view together. The advice and the ripeness key may need scrolling, and on the shortest screens so may the shelf under the counter.
 
@@ -27,7 +27,7 @@ The brief left these open, and they were decided here:
 - Customers are served in turn. A tomato that fits the open bag always goes in, and any other goes in the sauce pot.
 - Par is the fewest pulls possible, and earns three stars. Up to two more pulls earn two. Undo and hints are free.
 - A hint never promises more pulls than a freshly loaded page would in the same position.
-- If you follow the hints, you finish in no more pulls than any of them promised. A promise outlasts Undo, Restart and a reload, and holds whenever you're back on its way, until you open another stall.
+- If you follow the hints, you finish in no more pulls than any of them promised. A promise outlasts Undo, Restart and a reload, and holds whenever you're back on its way, until you open a stall anew.
 - A stall never changes its pyramid, its orders or its par, since scores are saved against it. That goes for each date's stall too.
 
 ## What's proved
@@ -40,11 +40,14 @@ These hold for every pyramid, line of orders and pull. They say nothing of a cal
 - Every bag that's sold has exactly the weight and the ripeness of its order.
 - A tomato that fits is never wasted, the open bag never holds one that doesn't, and a full bag is sold at once. Every pull is counted.
 - Fewer pulls never earn fewer stars. Recording a game never makes a best score worse, and records nothing unless the game is finished.
+- Whatever was hinted before, a hint offers a way whenever a first hint in that position would, and never a longer one.
+- While you're on a way that's remembered from an earlier hint, a hint offers a way that's no longer. Remembering them is only tested.
 
 ## What's only tested
 
 - **Par.** The solver is compared with a plain search on generated pyramids of four rows. It then checks that par can be made and can't be beaten, for the twelve stalls and for a year of daily ones.
-- **Hints and warnings.** A hint's search is cut short to stay quick, so once you've left the known solution it may offer a longer way than the best, or find none. The warning that an order can't be filled may come some pulls after the game was lost.
+- **That stalls never change.** The twelve are pinned, and so is one daily stall from each week of 2027. A daily stall depends on the solver as well as the generator.
+- **Hints and warnings.** Tests follow the hints to the end, through reloads, Undo and Restart, to see that their ways finish as promised. A hint's search is cut short to stay quick, so once you've left the known solution it may offer a longer way than the best, or find none. The warning that an order can't be filled may come some pulls after the game was lost.
 - **The page:** the preview, the drawing, the figures, the keys, touch, saving, and fitting the screen. Of the sound, only its switch is tested.
 
 ## The code
