@@ -11,6 +11,7 @@ pub const leeway = 2
 
 pub fn stars(pulls: Size, par: Size) -> Int {
   claim 1 <= result <= 3 and (result == 3) == (pulls <= par)
+  claim (result == 2) == (1 <= pulls - par <= 2)
 
   if pulls <= par { 3 } else if pulls <= par + leeway { 2 } else { 1 }
 }

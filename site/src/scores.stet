@@ -15,12 +15,24 @@ pub fn Scores.record(edit self, puzzle_id: Str, stall: Stall) {
     identical(self, old self)
   }
 
+  // No other puzzle's score is changed, or made up.
+  claim every id: Text { id == puzzle_id or @best.get(id) == (old @best).get(id) }
+
+  // Nobody is credited with a score that they didn't earn.
+  claim every id, pulls in @best {
+    (old @best).get(id) == pulls
+      or (id == puzzle_id and stall.sold.size == stall.orders.size and pulls == stall.pulls.size)
+  }
+
   if not stall.is_finished() { return }
   edit best = @best.get_or_insert(puzzle_id, stall.pulls.size)
   if stall.pulls.size < best { best = stall.pulls.size }
 }
 
 pub fn Scores.stars_for(self, puzzle: Puzzle) -> Int {
+  claim result
+    == if @best.get(puzzle.id) is some(best) { stars(best, puzzle.solution.size) } else { 0 }
+
   pulls = @best.get(puzzle.id) else return 0
   stars(pulls, puzzle.par())
 }
