@@ -20,6 +20,20 @@ test "a date's stall never changes" {
   expect fingerprint(weekly) == "67d058bde128e48a"
 }
 
+// A small change to the search may change only a few days in a year, and miss the weekly ones.
+test "no day's stall changes, in this year or the next" {
+  set_time_limit(5m)
+  (year, days, pinned) = each((2027, 365, "e6bfad9019791a84"), (2028, 366, "a5e5ada08f971fde"))
+  new_year = Date { year, month: 1, day: 1 }
+  puzzles = List.filled_by(days, day => for_date(new_year.plus_days(day) else never))
+  expect fingerprint(puzzles) == pinned
+}
+
+test "a clock that's set to a distant date gets a stall, which never changes either" {
+  dates = ["0001-01-01", "1969-12-31", "1970-01-01", "2038-01-20", "2400-02-29", "9999-12-31"]
+  expect fingerprint(dates.map(date => for_date(Date.parse(date) else never))) == "ff81f15e5e104c8b"
+}
+
 test "the stall of 2027-01-08 keeps its orders and its par" with test_tabs {
   tab = open_tab("/")
   tab.store(:local, "bookmark", `{"puzzle_id":"2027-01-08","pulls":[]}`)
