@@ -1,15 +1,17 @@
 import random
-import ./helpers { stall_after }
+import ./helpers { stall_after, stall_with_a_way }
 import ./tomato { Ripeness }
 
 const no_limit = 1_000_000
 
 // Tries every pull from every position, with no estimates.
-fn fewest_pulls(start: Stall) -> Int? {
+fn fewest_pulls(start: Stall, max_pulls: Int = no_limit) -> Int? {
+  columns = List.filled_by(start.pyramid.rows[0].size, column => column)
   var stalls: List<Stall> = [start]
   while not stalls.is_empty() {
     if stalls.any(stall => stall.is_finished()) { return stalls[0].pulls.size }
-    later = stalls.flat_map(stall => [0, 1, 2, 3].filter_map(column => stall.after([column])))
+    if stalls[0].pulls.size == max_pulls { return none }
+    later = stalls.flat_map(stall => columns.filter_map(column => stall.after([column])))
     stalls =
       Map.of(later, stall => ((stall.pyramid.rows, stall.sold.size, stall.bag), stall)).values()
   }
@@ -42,6 +44,31 @@ test "the solver and the outlook agree with trying everything" (seed: u32) {
     expect solve(stall, no_limit, max_pulls: fewest - 1) == :impossible
   } else {
     expect answer == :impossible
+  }
+}
+
+test "late in a full-size game, the solver agrees with trying everything" (seed: u32, stray: u8) {
+  set_time_limit(120s)
+  (opening, way) = stall_with_a_way(seed)
+  var stall = opening.after(way[..max(way.size - 3, 0)]) else never
+  _ = stall.pull(Int(stray) % stall.pyramid.width())  // This often loses the game.
+  max_pulls = stall.pulls.size + 4
+  answer = solve(stall, no_limit, max_pulls: max_pulls)
+  if fewest_pulls(stall, max_pulls: max_pulls) is some(fewest) {
+    expect answer is :shortest(route)
+      and route.size == fewest
+      and route[..stall.pulls.size] == stall.pulls
+      and opening.after(route)?.is_finished() == true
+  } else {
+    expect answer == :impossible
+  }
+}
+
+test "at no point in a full-size game does the outlook overestimate" (seed: u32) {
+  (opening, way) = stall_with_a_way(seed)
+  for made in 0..=way.size {
+    stall = opening.after(way[..made]) else never
+    expect supply.outlook(stall) is :at_least(pulls) and pulls <= way.size - made
   }
 }
 
