@@ -2,6 +2,7 @@
 //
 // Rows count up from the counter, and columns from each row's left end. So the two places above
 // (row, column) are (row + 1, column - 1) on the left and (row + 1, column) on the right.
+import ./pile { Pile, kind_of }
 import ./tomato { Tomato }
 
 pub type Row = List<Tomato?>
@@ -81,8 +82,12 @@ pub fn Pyramid.trail(self, column: Int) -> List<Int> {
   claim @weight_at(result.size, result[result.size - 1] - 1) == 0
   claim @weight_at(result.size, result[result.size - 1]) == 0
 
+  claim every row in 0..@rows.size + 1 { Pile.of(self).gap(column, row) == result.get(row) }
+
   var trail: List<Int> = [column]
   while @roller(trail.size - 1, trail[trail.size - 1]) is some(next) { trail.push(next) }
+  prove every row in 0..trail.size { Pile.of(self).gap(column, row) == trail[row] }
+  prove every row in trail.size..@rows.size + 1 { Pile.of(self).gap(column, row) is none }
   trail
 }
 
@@ -122,8 +127,13 @@ pub fn Pyramid.pull(edit self, column: Int) -> Tomato {
     }
   }
 
+  claim @has_shape_of(before)
+
   // The pyramid gets lighter by just the tomato that was pulled.
   claim @weight() + result.weight == before.weight()
+
+  // So the claims about looking ahead, which speak of piles, are true of this pyramid.
+  claim Pile.of(self) == Pile.of(before).after(column)
 
   pulled = @at(0, column) else never
   trail = @trail(column)
@@ -131,10 +141,14 @@ pub fn Pyramid.pull(edit self, column: Int) -> Tomato {
     // Until the gap is filled, the tomato that has left it is still counted there.
     invariant @weight() + pulled.weight
       == before.weight() + if row < trail.size { @weight_at(row, trail[row]) } else { 0 }
+    invariant every below in 0..row {
+      kind_of(@at(below, trail[below])) == Pile.of(before).arriving(column, below)
+    }
 
     @rows[row][gap] = @arrival(trail, row)
   }
 
+  proof pile.follows_pull(before, self, column)
   pulled
 }
 
@@ -143,6 +157,12 @@ spec fn has_rolled(from: Tomato?, to: Tomato?, neighbors: [Tomato?]) -> Bool {
   tomato = from else return false
   ripens = neighbors.any(it => it?.ripeness == :very_ripe)
   to == if ripens { Tomato { ..tomato, ripeness: tomato.ripeness.next() } } else { tomato }
+}
+
+// Whether the two have the same places, whatever is in them.
+pub spec fn Pyramid.has_shape_of(self, other: Pyramid) -> Bool {
+  @rows.size == other.rows.size
+    and every row in 0..@rows.size { @rows[row].size == other.rows[row].size }
 }
 
 spec fn Pyramid.weight(self) -> Int { @rows.sum(row => row.sum(place => place?.weight else 0)) }

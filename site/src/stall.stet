@@ -1,5 +1,7 @@
 // A game in progress: the pyramid, the line of orders, and where each pulled tomato has gone.
 import ./order { Order }
+import ./pile { Pile }
+import ./position { Position }
 import ./pyramid { Pyramid }
 import ./tomato { Tomato, total_weight }
 
@@ -37,7 +39,19 @@ pub type Stall {
   claim @pulls.size == @sold.sum(bag => bag.size) + @bag.size + @sauce.size
 
 pub fn Stall.new(take pyramid: Pyramid, take orders: List<Order>) -> Stall {
+  claim result.position() == Position { pile: Pile.of(pyramid), orders, served: 0, in_bag: 0 }
+  claim result.pulls.is_empty()
+
   Stall { pyramid, orders }
+}
+
+pub spec fn Stall.position(self) -> Position {
+  Position {
+    pile: Pile.of(@pyramid),
+    orders: @orders,
+    served: @sold.size,
+    in_bag: @bag.sum(tomato => tomato.weight),
+  }
 }
 
 pub fn Stall.is_finished(self) -> Bool { @sold.size == @orders.size }
@@ -68,6 +82,7 @@ pub fn Stall.pull(edit self, column: Int) -> Bool {
   claim if result { @pulls == before.pulls + [column] } else { identical(self, before) }
   claim if result { @pyramid == before.pyramid.after(column) }
   claim @orders == before.orders
+  claim before.position().next(column) == if result { some(@position()) } else { none }
 
   // A tomato that fits is never wasted, and one that doesn't leaves the bags alone.
   claim if result and before.pyramid.at(0, column) is some(tomato) {
@@ -92,8 +107,17 @@ pub fn Stall.pull(edit self, column: Int) -> Bool {
 
 // The stall as it would be after these pulls, or none if one of them can't be made.
 pub fn Stall.after(self, columns: [Int]) -> Stall? {
+  claim if result is some(later) {
+    @position().after(columns) == later.position() and later.pulls == @pulls + columns
+  } else {
+    @position().after(columns) is none
+  }
+
   var stall = self
-  for column in columns {
+  for made, column in columns {
+    invariant stall.position().after(columns[made..]) == @position().after(columns)
+    invariant stall.pulls == @pulls + columns[..made]
+
     if not stall.pull(column) { return none }
   }
 

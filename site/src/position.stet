@@ -1,0 +1,36 @@
+// The game as the claims see it, so that they can speak of every way to play on. None of this runs,
+// and the claims of Stall.pull and Stall.after prove that the real game keeps to it.
+import ./order { Order }
+import ./pile { Kind, Pile }
+
+// `served` counts the customers who have left, and `in_bag` the ounces in the open bag.
+pub spec data Position { pile: Pile, orders: List<Order>, served: Int, in_bag: Int }
+
+pub spec fn Position.is_finished(self) -> Bool { @served == @orders.size }
+
+pub spec fn Position.fits(self, tomato: Kind) -> Bool {
+  0 <= @served < @orders.size
+    and tomato.ripeness == @orders[@served].ripeness
+    and @in_bag + tomato.weight <= @orders[@served].weight
+}
+
+// Gives none if that column can't be pulled.
+pub spec fn Position.next(self, column: Int) -> Position? {
+  if not (0 <= @served < @orders.size) { return none }
+  tomato = try @pile.at(0, column)
+  pile = @pile.after(column)
+  if not @fits(tomato) { return Position { ..self, pile } }
+  in_bag = @in_bag + tomato.weight
+  if in_bag < @orders[@served].weight { return Position { ..self, pile, in_bag } }
+  Position { ..self, pile, served: @served + 1, in_bag: 0 }
+}
+
+// Gives none if one of the pulls can't be made.
+pub spec fn Position.after(self, columns: [Int]) -> Position? {
+  if columns.is_empty() { return self }
+  (try @next(columns[0])).after(columns[1..])
+}
+
+pub spec fn Position.is_finished_by(self, columns: [Int]) -> Bool {
+  @after(columns) is some(end) and end.is_finished()
+}
