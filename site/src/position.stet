@@ -27,10 +27,29 @@ pub spec fn Position.next(self, column: Int) -> Position? {
 
 // Gives none if one of the pulls can't be made.
 pub spec fn Position.after(self, columns: [Int]) -> Position? {
+  claim if result is some(end) { end.orders == @orders and end.served >= @served }
+
   if columns.is_empty() { return self }
   (try @next(columns[0])).after(columns[1..])
 }
 
 pub spec fn Position.is_finished_by(self, columns: [Int]) -> Bool {
   @after(columns) is some(end) and end.is_finished()
+}
+
+// Whether at least this many customers have left, once these pulls are made.
+pub spec fn Position.serves(self, columns: [Int], customers: Int) -> Bool {
+  @after(columns) is some(end) and end.served >= customers
+}
+
+pub proof fn plays_in_two_parts(position: Position, columns: [Int], count: Int) {
+  require 0 <= count <= columns.size
+  decreases count
+  claim position.after(columns) == position.after(columns[..count])?.after(columns[count..])
+
+  if count > 0 and position.next(columns[0]) is some(next) {
+    plays_in_two_parts(next, columns[1..], count - 1)
+    prove columns[1..][..count - 1] == columns[..count][1..]
+    prove columns[1..][count - 1..] == columns[count..]
+  }
 }

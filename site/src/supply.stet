@@ -1,18 +1,39 @@
 // A quick and hopeful look at what the pyramid could still supply, which ignores how tomatoes roll.
 import ./order { Order }
+import ./pile { Kind, Pile }
+import ./position { Position, plays_in_two_parts }
 import ./pyramid { Pyramid }
 import ./stall { Stall }
-import ./tomato { Tomato }
+import ./tomato { Ripeness, Tomato }
+
+part proofs/supply
 
 // Either a number of further pulls that can't be beaten, or the first order that can't be filled.
 pub type Outlook = at_least(pulls: Int) | short_for(order: Int)
 
 pub fn outlook(stall: Stall) -> Outlook {
+  // It never overestimates, and never calls a game lost that can still be finished.
+  claim every columns: List<Int> {
+    if stall.position().is_finished_by(columns) {
+      result is :at_least(pulls) and pulls <= columns.size
+    }
+  }
+
+  // An order that it names is still waiting, and no way of playing on fills it.
+  claim if result is :short_for(order) {
+    stall.sold.size <= order < stall.orders.size
+      and every columns: List<Int> { not stall.position().serves(columns, order + 1) }
+  }
+
   wanted = stall.wanted() else return :at_least(0)
   var pulls = 0
   for i in stall.sold.size..stall.orders.size {
+    invariant takes_at_least(stall.position(), i, pulls)
+
     order = if i == stall.sold.size { wanted } else { stall.orders[i] }
-    pulls = soonest(stall.pyramid, order, pulls) else return :short_for(i)
+    filled_at = soonest(stall.pyramid, order, pulls)
+    proof one_more_customer(stall.position(), i, pulls, filled_at)
+    pulls = filled_at else return :short_for(i)
   }
 
   :at_least(pulls)
@@ -21,12 +42,33 @@ pub fn outlook(stall: Stall) -> Outlook {
 // The soonest pull that could fill an order that's begun after `start` pulls. Each tomato takes a
 // pull of its own, and one that's high up first has to come down, by a row at a time.
 fn soonest(pyramid: Pyramid, order: Order, start: Int) -> Int? {
+  claim allows_every_bag(result, Pile.of(pyramid), order.ripeness, order.weight, start)
+
   can_ripen = pyramid.rows.any(row => row.any(place => place?.ripeness == :very_ripe))
+  spec pile = Pile.of(pyramid)
+  spec need = Need { ripeness: order.ripeness, can_ripen }
+  prove can_ripen == has_very_ripe(pile)
   var best: Int? = none
   var fewest: List<Int?> = List.filled(order.weight + 1, none)
   fewest[0] = 0
   for height, row in pyramid.rows {
-    for place in row {
+    invariant fewest.size == order.weight + 1
+    invariant every total in 0..fewest.size {
+      fewest[total] == fewest_of(need.stock(pile, height), total)
+    }
+
+    invariant every below in 0..height {
+      if fewest_of(need.stock(pile, below + 1), order.weight) is some(count) {
+        best is some(it) and it <= max(start + count, below + 1)
+      }
+    }
+
+    for column, place in row {
+      spec offered = need.stock(pile, height) + need.row_stock(pile, height)[..column]
+
+      invariant fewest.size == order.weight + 1
+      invariant every total in 0..fewest.size { fewest[total] == fewest_of(offered, total) }
+
       if place is some(tomato) and may_suit(tomato, order, if can_ripen { height } else { 0 }) {
         offer(edit fewest, tomato.weight)
       }
@@ -46,6 +88,17 @@ fn may_suit(tomato: Tomato, order: Order, most_steps: Int) -> Bool {
 
 // `fewest[n]` is the fewest tomatoes that weigh n ounces. This lets it use one more tomato.
 fn offer(edit fewest: List<Int?>, weight: Int) {
+  proved require weight >= 1
+  claim fewest.size == old fewest.size
+  claim every total in 0..fewest.size {
+    fewest[total]
+      == if total >= weight and (old fewest)[total - weight] is some(others) {
+        some(min(others + 1, (old fewest)[total] else (others + 1)))
+      } else {
+        (old fewest)[total]
+      }
+  }
+
   for total in reverse weight..fewest.size {
     others = fewest[total - weight] else continue
     fewest[total] = min(others + 1, fewest[total] else (others + 1))
