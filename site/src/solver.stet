@@ -1,11 +1,15 @@
 // Looks for the fewest pulls that fill every order, for pars and hints.
-import ./stall { Stall }
+import ./stall { Stall, passes_through }
 import ./supply
+
+part proofs/solver
 
 // A route lists every pull from the start of the game, including those that were already made.
 pub type Answer = shortest(route: List<Int>) | found(route: List<Int>) | impossible | unknown
 
 pub fn Answer.route(self) -> List<Int>? {
+  claim result == if self is :shortest(route) | :found(route) { some(route) } else { none }
+
   match self {
     :shortest(route) | :found(route) => route
     :impossible | :unknown => none
@@ -18,9 +22,13 @@ data Lead { stall: Stall, pulls_left: Int }
 // time, only the `width` most hopeful positions go on from each round. Once any has been dropped,
 // the answer can't be :shortest or :impossible.
 pub fn solve(start: Stall, width: Size, max_pulls: Int = Int.max_value()) -> Answer {
+  claim if result is :shortest(route) | :found(route) { start.is_finished_by(route) }
+
   var leads: List<Lead> = [Lead { stall: start, pulls_left: 0 }]
   var is_thorough = true
   while not leads.is_empty() {
+    invariant every lead in leads { start.leads_to(lead.stall) }
+
     if leads.first_where(lead => lead.stall.is_finished()) is some(winner) {
       return if is_thorough { :shortest(winner.stall.pulls) } else { :found(winner.stall.pulls) }
     }
@@ -31,16 +39,26 @@ pub fn solve(start: Stall, width: Size, max_pulls: Int = Int.max_value()) -> Ans
       is_thorough = false
     }
 
+    spec earlier = leads
     leads = one_pull_later(leads, max_pulls)
+    prove every lead in leads { start.leads_to(lead.stall) } by {
+      is_reached(start, earlier, lead.stall)
+    }
   }
 
   if is_thorough { :impossible } else { :unknown }
 }
 
 fn one_pull_later(leads: [Lead], max_pulls: Int) -> List<Lead> {
+  claim every lead in result { follows_one_of(leads, lead.stall) }
+
   var later = List<Lead>(), seen = Set<Text>()
   for lead in leads {
+    invariant every it in later { follows_one_of(leads, it.stall) }
+
     for column in 0..lead.stall.pyramid.width() {
+      invariant every it in later { follows_one_of(leads, it.stall) }
+
       stall = lead.stall.after([column]) else continue
       if not seen.add(position(stall)) { continue }
       :at_least(pulls_left) = supply.outlook(stall) else continue

@@ -1,7 +1,7 @@
 // A game in progress: the pyramid, the line of orders, and where each pulled tomato has gone.
 import ./order { Order }
 import ./pile { Pile }
-import ./position { Position }
+import ./position { Position, plays_in_two_parts }
 import ./pyramid { Pyramid }
 import ./tomato { Tomato, total_weight }
 
@@ -122,4 +122,28 @@ pub fn Stall.after(self, columns: [Int]) -> Stall? {
   }
 
   stall
+}
+
+// The route begins with the pulls that were already made, and the rest of it serves everyone.
+pub spec fn Stall.is_finished_by(self, route: [Int]) -> Bool {
+  @pulls.is_prefix_of(route) and @position().is_finished_by(route[@pulls.size..])
+}
+
+// The later stall is this one, after the further pulls that it lists.
+pub spec fn Stall.leads_to(self, later: Stall) -> Bool {
+  @pulls.is_prefix_of(later.pulls)
+    and @position().after(later.pulls[@pulls.size..]) == later.position()
+}
+
+// A route that passes through a later stall ends in the same place, from either.
+pub proof fn passes_through(start: Stall, later: Stall, route: [Int]) {
+  require start.leads_to(later), later.pulls.is_prefix_of(route)
+  claim start.pulls.is_prefix_of(route)
+  claim start.position().after(route[start.pulls.size..])
+    == later.position().after(route[later.pulls.size..])
+
+  rest = route[start.pulls.size..]
+  made = later.pulls.size - start.pulls.size
+  plays_in_two_parts(start.position(), rest, made)
+  prove rest[..made] == later.pulls[start.pulls.size..], rest[made..] == route[later.pulls.size..]
 }
