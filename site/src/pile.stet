@@ -27,6 +27,8 @@ pub spec fn Pile.at(self, row: Int, column: Int) -> Kind? {
   if 0 <= row < @rows.size and 0 <= column < @rows[row].size { @rows[row][column] } else { none }
 }
 
+pub spec fn Pile.shape(self) -> List<Int> { @rows.map(row => Int(row.size)) }
+
 // Where the gap from a pull passes through this row, or none if the avalanche stops below it.
 pub spec fn Pile.gap(self, pulled: Int, row: Int) -> Int? {
   require row >= 0
@@ -67,7 +69,7 @@ pub spec fn Pile.row_after(self, pulled: Int, row: Int) -> List<Kind?> {
 }
 
 pub spec fn Pile.after(self, pulled: Int) -> Pile {
-  claim result.rows.size == @rows.size
+  claim result.rows.size == @rows.size and result.shape() == @shape()
   claim every row in 0..@rows.size { result.rows[row] == @row_after(pulled, row) }
 
   Pile { rows: range_list(0, @rows.size).map(row => @row_after(pulled, row)) }

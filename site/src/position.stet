@@ -14,6 +14,11 @@ pub spec fn Position.fits(self, tomato: Kind) -> Bool {
     and @in_bag + tomato.weight <= @orders[@served].weight
 }
 
+// Whether the two have the same orders, and the same places for tomatoes.
+pub spec fn Position.is_same_game(self, other: Position) -> Bool {
+  @orders == other.orders and @pile.shape() == other.pile.shape()
+}
+
 // Gives none if that column can't be pulled.
 pub spec fn Position.next(self, column: Int) -> Position? {
   if not (0 <= @served < @orders.size) { return none }
@@ -27,7 +32,7 @@ pub spec fn Position.next(self, column: Int) -> Position? {
 
 // Gives none if one of the pulls can't be made.
 pub spec fn Position.after(self, columns: [Int]) -> Position? {
-  claim if result is some(end) { end.orders == @orders and end.served >= @served }
+  claim if result is some(end) { end.is_same_game(self) and end.served >= @served }
 
   if columns.is_empty() { return self }
   (try @next(columns[0])).after(columns[1..])

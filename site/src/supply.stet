@@ -19,6 +19,8 @@ pub fn outlook(stall: Stall) -> Outlook {
     }
   }
 
+  claim if result is :at_least(pulls) { pulls >= 0 }
+
   // An order that it names is still waiting, and no way of playing on fills it.
   claim if result is :short_for(order) {
     stall.sold.size <= order < stall.orders.size
@@ -43,6 +45,7 @@ pub fn outlook(stall: Stall) -> Outlook {
 // pull of its own, and one that's high up first has to come down, by a row at a time.
 fn soonest(pyramid: Pyramid, order: Order, start: Int) -> Int? {
   claim allows_every_bag(result, Pile.of(pyramid), order.ripeness, order.weight, start)
+  claim if result is some(pull) { pull >= 1 }
 
   can_ripen = pyramid.rows.any(row => row.any(place => place?.ripeness == :very_ripe))
   spec pile = Pile.of(pyramid)
