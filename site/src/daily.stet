@@ -21,6 +21,11 @@ pub fn id_for(date: Date) -> Text { "{date}" }
 
 // Tries one stall after another, until the solver is sure of a par that's worth playing for.
 pub fn for_date(date: Date) -> Puzzle {
+  // Par can't be beaten.
+  claim every columns: List<Int> {
+    if result.opening.position().is_finished_by(columns) { columns.size >= result.par() }
+  }
+
   var rng = random.new(date.day_number())
   loop {
     pyramid = random_pyramid(edit rng)

@@ -3,6 +3,8 @@ import ./stall { Stall }
 
 // Scores are saved under the id, so a puzzle that's changed needs a new one.
 pub data Puzzle { id: Text, title: Text, advice: Text, opening: Stall, solution: List<Int> }
+  // Par can be made. This is checked for the numbered stalls as the page is built.
+  where opening.pulls.is_empty() and opening.would_finish(solution)
 
 pub fn Puzzle.par(self) -> Size { @solution.size }
 

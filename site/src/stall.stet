@@ -124,6 +124,13 @@ pub fn Stall.after(self, columns: [Int]) -> Stall? {
   stall
 }
 
+// Whether these further pulls can all be made, and serve everyone.
+pub fn Stall.would_finish(self, columns: [Int]) -> Bool {
+  claim result == @position().is_finished_by(columns)
+
+  @after(columns)?.is_finished() == true
+}
+
 // The route begins with the pulls that were already made, and the rest of it serves everyone.
 pub spec fn Stall.is_finished_by(self, route: [Int]) -> Bool {
   @pulls.is_prefix_of(route) and @position().is_finished_by(route[@pulls.size..])
