@@ -2,13 +2,17 @@
 // promised, and they're replayed under the rules.
 import json { Json }
 import time { Date }
+import ./attempt { Attempt }
 import ./daily
 import ./levels
 import ./puzzle { Puzzle }
-import ./stall { Stall }
 
 pub data Bookmark { puzzle_id: Text = "", pulls: List<Int> = [], promised: List<List<Int>> = [] }
 Bookmark is Json
+
+pub fn Bookmark.of(attempt: Attempt) -> Bookmark {
+  Bookmark { puzzle_id: attempt.puzzle.id, pulls: attempt.stall.pulls, promised: attempt.promised }
+}
 
 // A bookmark for a puzzle that this page doesn't have opens the first stall.
 pub fn Bookmark.puzzle(self) -> Puzzle {
@@ -16,13 +20,14 @@ pub fn Bookmark.puzzle(self) -> Puzzle {
   levels.all.first_where(level => level.id == @puzzle_id) else levels.all[0]
 }
 
-// Starts afresh if the pulls belong to another puzzle, or can't be made.
-pub fn Bookmark.resume(self, puzzle: Puzzle) -> Stall {
-  if puzzle.id != @puzzle_id { return puzzle.opening }
-  puzzle.opening.after(@pulls) else puzzle.opening
+// Starts afresh if the bookmark belongs to another puzzle.
+pub fn Bookmark.resume(self, puzzle: Puzzle) -> Attempt {
+  if puzzle.id == @puzzle_id { Attempt.resume(puzzle, @pulls, @promised) } else { Attempt(puzzle) }
 }
 
-// Leaves out any promised route that doesn't finish the puzzle.
-pub fn Bookmark.routes_for(self, puzzle: Puzzle) -> List<List<Int>> {
-  @promised.filter(route => puzzle.opening.after(route)?.is_finished() == true)
+pub proof fn keeps_the_place_and_every_promise(saved: Attempt) {
+  spec resumed = Bookmark.of(saved).resume(saved.puzzle)
+  claim resumed.stall.pulls == saved.stall.pulls
+    and resumed.stall.position() == saved.stall.position()
+  claim every route in saved.promised { resumed.promised.has(route) }
 }

@@ -1,8 +1,8 @@
 // The game that's being played.
 import storage
+import ./attempt { Attempt }
 import ./bookmark { Bookmark }
 import ./forecast
-import ./hint
 import ./puzzle { Puzzle }
 import ./scores { Scores }
 import ./solver { Answer }
@@ -14,8 +14,9 @@ pub live scores = @saved_scores.value
 
 // The bookmark is read only as the page opens, so that each tab can play its own game.
 live bookmark = storage.slot("bookmark", Bookmark {})
-pub var puzzle = @bookmark.value.puzzle()
-pub var stall = @bookmark.value.resume(@puzzle)
+var attempt = @bookmark.value.resume(@bookmark.value.puzzle())
+pub live puzzle = @attempt.puzzle
+pub live stall = @attempt.stall
 
 // The column whose pull is being previewed.
 pub var aim: Int? = none
@@ -24,20 +25,14 @@ pub var is_using_finger = false
 // The ids of the tomatoes that the last pull ripened.
 pub var just_ripened: List<Int> = []
 
-// Every route that a hint has offered since this puzzle was opened.
-var promised = @bookmark.value.routes_for(@puzzle)
 pub var shown_hint: Answer? = none
 pub live hinted_column = @shown_hint?.route()?.get(@stall.pulls.size)
 
 pub fn show_hint() {
   if @stall.is_finished() { return }
-  answer = hint.find(@puzzle, @stall, @promised)
-  if answer.route() is some(route) and not @promised.has(route) {
-    @promised.push(route)
-    save_bookmark()
-  }
-
-  @shown_hint = answer
+  known_routes = @attempt.promised.size
+  @shown_hint = @attempt.ask_for_hint()
+  if @attempt.promised.size > known_routes { save_bookmark() }
   @aim = none
 }
 
@@ -52,7 +47,7 @@ pub fn stop_aiming_at(column: Int) {
 pub fn pull(column: Int) {
   fate = @stall.fate(column) else return
   rolls = forecast.rolls(@stall.pyramid, column)
-  _ = @stall.pull(column)
+  @attempt.pull(column)
   sound.play_pull(fate, rolls)
   @just_ripened = rolls.filter(roll => roll.ripens).map(roll => roll.landed.id)
   note_change()
@@ -67,8 +62,7 @@ fn record_score(puzzle_id: Str, finished: Stall) {
 // Choosing the puzzle that's under way carries on with it.
 pub fn open(chosen: Puzzle) {
   if chosen.id == @puzzle.id and not @stall.is_finished() { return }
-  @puzzle = chosen
-  @promised = []
+  @attempt = Attempt(chosen)
   restart()
 }
 
@@ -78,10 +72,8 @@ pub fn undo() {
 
 pub fn restart() { rewind_to(0) }
 
-// Going back is replaying fewer pulls, so it can't reach a position that the rules wouldn't.
 fn rewind_to(pull_count: Int) {
-  @stall =
-    @puzzle.opening.after(@stall.pulls[..pull_count]) else panic("these pulls were made before")
+  @attempt.rewind_to(pull_count)
   @aim = none
   @just_ripened = []
   note_change()
@@ -92,6 +84,4 @@ fn note_change() {
   save_bookmark()
 }
 
-fn save_bookmark() {
-  @bookmark.set(Bookmark { puzzle_id: @puzzle.id, pulls: @stall.pulls, promised: @promised })
-}
+fn save_bookmark() { @bookmark.set(Bookmark.of(@attempt)) }

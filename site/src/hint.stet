@@ -48,11 +48,11 @@ fn continues(route: [Int], stall: Stall) -> Bool {
 }
 
 // The answer gives a way to finish, in no more than this many pulls in all.
-spec fn promises_at_most(answer: Answer, pulls: Int) -> Bool {
+pub spec fn promises_at_most(answer: Answer, pulls: Int) -> Bool {
   answer.route() is some(route) and route.size <= pulls
 }
 
-proof fn open_routes_still_finish(opening: Stall, stall: Stall) {
+pub proof fn open_routes_still_finish(opening: Stall, stall: Stall) {
   claim every route: List<Int> {
     if opening.leads_to(stall)
         and opening.is_finished_by(route)

@@ -1,0 +1,101 @@
+// A player's go at one puzzle. Its parts are kept together so that no handler can put them out of
+// step, since a hint is only true if they agree.
+import ./hint { promises_at_most }
+import ./position { plays_in_two_parts }
+import ./puzzle { Puzzle }
+import ./solver { Answer }
+import ./stall { Stall, passes_through }
+
+pub type Attempt {
+  pub readonly puzzle: Puzzle,
+  pub readonly stall: Stall,
+  // Every route that a hint has offered since this puzzle was opened.
+  pub readonly promised: List<List<Int>>,
+}
+  claim @puzzle.opening.leads_to(@stall)
+  claim every route in @promised { @puzzle.opening.is_finished_by(route) }
+  // No promise is ever forgotten.
+  claim every method {
+    @puzzle == old @puzzle and (old @promised).is_prefix_of(@promised)
+  }
+
+pub fn Attempt.new(puzzle: Puzzle) -> Attempt {
+  claim result.puzzle == puzzle and result.stall == puzzle.opening and result.promised.is_empty()
+
+  Attempt { puzzle, stall: puzzle.opening, promised: [] }
+}
+
+// Starts afresh if the pulls can't be made, and leaves out any route that doesn't finish the
+// puzzle.
+pub fn Attempt.resume(puzzle: Puzzle, pulls: [Int], routes: [List<Int>]) -> Attempt {
+  claim result.puzzle == puzzle
+  claim if puzzle.opening.position().after(pulls) is none {
+    result.stall.pulls.is_empty()
+  } else {
+    result.stall.pulls == pulls
+  }
+
+  claim every route in routes {
+    result.promised.has(route) == puzzle.opening.is_finished_by(route)
+  }
+
+  Attempt {
+    puzzle,
+    stall: puzzle.opening.after(pulls) else puzzle.opening,
+    promised: routes.filter(route => puzzle.opening.would_finish(route)),
+  }
+}
+
+// Does nothing if that column can't be pulled.
+pub fn Attempt.pull(edit self, column: Int) {
+  spec before = old @stall
+  claim if before.can_pull(column) {
+    @stall.pulls == before.pulls + [column]
+  } else {
+    @stall == before
+  }
+
+  _ = @stall.pull(column)
+  proof passes_through(@puzzle.opening, before, @stall.pulls)
+}
+
+// Going back is replaying fewer pulls, so it can't reach a position that the rules wouldn't.
+pub fn Attempt.rewind_to(edit self, pull_count: Int) {
+  require 0 <= pull_count <= @stall.pulls.size
+  claim @stall.pulls == (old @stall.pulls)[..pull_count]
+
+  @stall =
+    @puzzle.opening.after(@stall.pulls[..pull_count]) else panic("these pulls were made before")
+}
+
+pub fn Attempt.ask_for_hint(edit self) -> Answer {
+  require not @stall.is_finished()
+  claim @stall == old @stall
+
+  // The route begins with the pulls that were made, finishes the stall, and is remembered.
+  claim if result.route() is some(route) { @stall.is_finished_by(route) and @promised.has(route) }
+
+  // The player is never told to pull a tomato that isn't there.
+  claim if result.route() is some(route) {
+    route.get(@stall.pulls.size) is some(column) and @stall.can_pull(column)
+  }
+
+  // Nor is a game that can still be finished ever called lost.
+  claim if result == :impossible {
+    every columns: List<Int> { not @stall.position().is_finished_by(columns) }
+  }
+
+  // A promise is kept whenever the player is on its way.
+  claim every route in old @promised {
+    if @stall.pulls.is_prefix_of(route) { promises_at_most(result, route.size) }
+  }
+
+  answer = hint.find(@puzzle, @stall, @promised)
+  proof hint.open_routes_still_finish(@puzzle.opening, @stall)
+  if answer.route() is some(route) and not @promised.has(route) {
+    proof passes_through(@puzzle.opening, @stall, route)
+    @promised.push(route)
+  }
+
+  answer
+}
