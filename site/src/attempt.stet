@@ -1,7 +1,6 @@
 // A player's go at one puzzle. Its parts are kept together so that no handler can put them out of
 // step, since a hint is only true if they agree.
 import ./hint { promises_at_most }
-import ./position { plays_in_two_parts }
 import ./puzzle { Puzzle }
 import ./solver { Answer }
 import ./stall { Stall, passes_through }

@@ -92,6 +92,4 @@ pub proof fn follows_pull(before: Pyramid, after: Pyramid, pulled: Int) {
   }
 
   claim Pile.of(after) == pile.after(pulled)
-
-  prove every row in 0..pile.rows.size { Pile.of(after).rows[row] == pile.row_after(pulled, row) }
 }

@@ -54,7 +54,5 @@ pub proof fn plays_in_two_parts(position: Position, columns: [Int], count: Int) 
 
   if count > 0 and position.next(columns[0]) is some(next) {
     plays_in_two_parts(next, columns[1..], count - 1)
-    prove columns[1..][..count - 1] == columns[..count][1..]
-    prove columns[1..][count - 1..] == columns[count..]
   }
 }

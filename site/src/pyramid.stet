@@ -148,6 +148,14 @@ pub fn Pyramid.pull(edit self, column: Int) -> Tomato {
     @rows[row][gap] = @arrival(trail, row)
   }
 
+  // These two steps make the proof much quicker.
+  prove @has_shape_of(before)
+  prove every row in 0..@rows.size {
+    every other in 0..@rows[row].size {
+      trail.get(row) == other or @rows[row][other] == before.rows[row][other]
+    }
+  }
+
   proof pile.follows_pull(before, self, column)
   pulled
 }

@@ -86,12 +86,7 @@ fn one_pull_later(leads: [Lead], max_pulls: Int) -> List<Lead> {
 
   var later = List<Lead>(), seen = Set<Text>()
   for done, lead in leads {
-    invariant every it in later {
-      follows_one_of(leads, it.stall) and it.stall.pulls.size <= max_pulls
-    }
-
     invariant leads.is_empty() or covers_all_seen(later, seen, leads[0].stall, max_pulls)
-    invariant every i in 0..done { is_explored(leads[i].stall, later, max_pulls) }
 
     for column in 0..lead.stall.pyramid.width() {
       invariant every it in later {
@@ -104,7 +99,6 @@ fn one_pull_later(leads: [Lead], max_pulls: Int) -> List<Lead> {
 
       stall = lead.stall.after([column]) else continue
       prove is_in_round(stall, leads[0].stall, 1)
-      prove lead.stall.position().next(column) == stall.position()
       proof only_twins_share_a_text(stall)
       if not seen.add(position(stall)) { continue }
       :at_least(pulls_left) = supply.outlook(stall) else continue

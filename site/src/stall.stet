@@ -114,10 +114,7 @@ pub fn Stall.after(self, columns: [Int]) -> Stall? {
   }
 
   var stall = self
-  for made, column in columns {
-    invariant stall.position().after(columns[made..]) == @position().after(columns)
-    invariant stall.pulls == @pulls + columns[..made]
-
+  for column in columns {
     if not stall.pull(column) { return none }
   }
 
@@ -152,5 +149,4 @@ pub proof fn passes_through(start: Stall, later: Stall, route: [Int]) {
   rest = route[start.pulls.size..]
   made = later.pulls.size - start.pulls.size
   plays_in_two_parts(start.position(), rest, made)
-  prove rest[..made] == later.pulls[start.pulls.size..], rest[made..] == route[later.pulls.size..]
 }

@@ -30,6 +30,7 @@ pub fn outlook(stall: Stall) -> Outlook {
   wanted = stall.wanted() else return :at_least(0)
   var pulls = 0
   for i in stall.sold.size..stall.orders.size {
+    // The customers ahead of this one can't all be served in fewer pulls.
     invariant takes_at_least(stall.position(), i, pulls)
 
     order = if i == stall.sold.size { wanted } else { stall.orders[i] }
@@ -50,26 +51,17 @@ fn soonest(pyramid: Pyramid, order: Order, start: Int) -> Int? {
   can_ripen = pyramid.rows.any(row => row.any(place => place?.ripeness == :very_ripe))
   spec pile = Pile.of(pyramid)
   spec need = Need { ripeness: order.ripeness, can_ripen }
-  prove can_ripen == has_very_ripe(pile)
   var best: Int? = none
   var fewest: List<Int?> = List.filled(order.weight + 1, none)
   fewest[0] = 0
   for height, row in pyramid.rows {
-    invariant fewest.size == order.weight + 1
     invariant every total in 0..fewest.size {
       fewest[total] == fewest_of(need.stock(pile, height), total)
-    }
-
-    invariant every below in 0..height {
-      if fewest_of(need.stock(pile, below + 1), order.weight) is some(count) {
-        best is some(it) and it <= max(start + count, below + 1)
-      }
     }
 
     for column, place in row {
       spec offered = need.stock(pile, height) + need.row_stock(pile, height)[..column]
 
-      invariant fewest.size == order.weight + 1
       invariant every total in 0..fewest.size { fewest[total] == fewest_of(offered, total) }
 
       if place is some(tomato) and may_suit(tomato, order, if can_ripen { height } else { 0 }) {

@@ -1,4 +1,5 @@
-// Why the solver's answers are true.
+// Why the solver's answers are true. Every lead is reached by real pulls. And until one is dropped
+// for the width, every way to finish within the limit passes through some lead of each round.
 part of solver
 
 spec fn follows(earlier: Stall, stall: Stall) -> Bool {
@@ -75,22 +76,9 @@ proof fn still_misses_no_way(
 
   require every lead in leads { lead.stall.pulls.size == start.pulls.size + rounds }
   claim misses_no_way(start, later, rounds + 1, max_pulls)
-
-  prove every columns: List<Int> {
-    if start.position().is_finished_by(columns) and start.pulls.size + columns.size <= max_pulls {
-      rounds < columns.size
-        and any it in later { it.stall.position().is_finished_by(columns[rounds + 1..]) }
-    }
-  } by {
-    if leads.first_where(lead => lead.stall.position().is_finished_by(columns[rounds..]))
-        is some(lead) {
-      prove rounds < columns.size
-      prove columns[rounds..][1..] == columns[rounds + 1..]
-      prove covers_pull(later, lead.stall, columns[rounds], max_pulls)
-    }
-  }
 }
 
+// The rest shows that within one game, the text of a position says all that matters about it.
 spec fn letter(place: Kind?) -> u8 {
   if place is some(it) { u8('0' + Int(it.ripeness) * 10 + it.weight) } else { '.' }
 }
@@ -118,13 +106,6 @@ proof fn letters_tell_rows_apart(a: [List<Kind?>], b: [List<Kind?>]) {
   if a.size > 0 {
     top = a.size - 1
     letters_tell_rows_apart(a[..top], b[..top])
-    prove letters(a) == letters(a[..top]) + a[top].map(place => letter(place))
-    prove letters(b) == letters(b[..top]) + b[top].map(place => letter(place))
-    if letters(a) == letters(b) {
-      prove a[top].map(place => letter(place)) == b[top].map(place => letter(place))
-      prove every column in 0..a[top].size { letter(a[top][column]) == letter(b[top][column]) }
-      prove a[top] == b[top]
-    }
   }
 }
 
@@ -132,8 +113,6 @@ proof fn text_tells_stalls_apart(a: Stall, b: Stall) {
   require a.position().is_same_game(b.position()), text_of(a) == text_of(b)
   claim a.position() == b.position()
 
-  unfold text_of(a)
-  unfold text_of(b)
   letters_tell_rows_apart(a.position().pile.rows, b.position().pile.rows)
 }
 

@@ -54,16 +54,11 @@ proof fn no_bag_is_smaller(bag: [Int], stock: [Int]) {
 
   if stock.last() is some(last) {
     rest = stock[..stock.size - 1]
-    prove stock == rest + [last]
     if bag.find(last) is some(at) {
-      prove bag.without(at).sum() == bag.sum() - last
-      prove bag.without(at).sum() >= 0
       no_bag_is_smaller(bag.without(at), rest)
     } else {
       no_bag_is_smaller(bag, rest)
     }
-  } else {
-    prove if bag.size > 0 { bag.count_of(bag[0]) > 0 }
   }
 }
 
@@ -89,12 +84,9 @@ proof fn row_trades_one_tomato(pile: Pile, pulled: Int, need: Need, row: Int, we
     <= need.row_stock(pile, row).count_of(weight)
       + Int(need.ounces(pile.leaving(pulled, row + 1), row + 1) == weight)
 
-  if pile.gap(pulled, row) is some(gap) {
-    arrived = need.ounces(pile.arriving(pulled, row), row)
-    prove arrived == 0 or arrived == need.ounces(pile.leaving(pulled, row + 1), row + 1)
-    prove need.row_stock(pile.after(pulled), row)
-      == need.row_stock(pile, row).with_item_at(gap, arrived)
-  }
+  // A tomato that suits once it has rolled suited before, when it had a row more in which to ripen.
+  arrived = need.ounces(pile.arriving(pulled, row), row)
+  prove arrived == 0 or arrived == need.ounces(pile.leaving(pulled, row + 1), row + 1)
 }
 
 // So all that's within n pulls' reach after a pull was within n + 1 before it.
@@ -108,10 +100,6 @@ proof fn pull_adds_no_stock(pile: Pile, pulled: Int, need: Need, rows: Int, weig
   if pile.gap(pulled, rows) is some(gap) {
     prove need.row_stock(pile, rows)[gap] == need.ounces(pile.leaving(pulled, rows), rows)
   }
-}
-
-proof fn nothing_ripens_alone(pile: Pile, pulled: Int) {
-  claim has_very_ripe(pile) or not has_very_ripe(pile.after(pulled))
 }
 
 // The weights that these pulls add to one customer's bag.
@@ -137,7 +125,6 @@ proof fn bag_comes_from_stock(position: Position, columns: [Int], customer: Int,
   claim is_drawn_from(bagged(position, columns, customer), need.stock(position.pile, columns.size))
 
   if columns.first() is some(column) and position.next(column) is some(next) {
-    nothing_ripens_alone(position.pile, column)
     bag_comes_from_stock(next, columns[1..], customer, need)
     prove every weight in 1..=9 {
       bagged(position, columns, customer).count_of(weight)
@@ -168,11 +155,7 @@ proof fn bag_takes_its_own_pulls(position: Position, columns: [Int], customer: I
   if columns.first() is some(column) and position.next(column) is some(next) {
     if next.served <= customer { bag_takes_its_own_pulls(next, columns[1..], customer) }
     begun = columns.size - bag.size
-    if position.served == customer {
-      plays_in_two_parts(position, columns, begun)
-    } else {
-      prove columns[..begun][1..] == columns[1..][..begun - 1]
-    }
+    if position.served == customer { plays_in_two_parts(position, columns, begun) }
   }
 }
 
@@ -206,6 +189,7 @@ spec fn takes_at_least(position: Position, customers: Int, pulls: Int?) -> Bool 
   }
 }
 
+// A bound for the customers ahead, and one for this bag, make a bound for them all.
 proof fn one_more_customer(position: Position, customer: Int, start: Int, pull: Int?) {
   require 0 <= position.served <= customer < position.orders.size, lacking(position, customer) >= 1
   require takes_at_least(position, customer, start)
@@ -229,10 +213,8 @@ proof fn one_more_customer(position: Position, customer: Int, start: Int, pull: 
     bag = bagged(position, columns, customer)
     rows = min(columns.size, position.pile.rows.size)
     bag_takes_its_own_pulls(position, columns, customer)
-    prove start <= columns.size - bag.size
     bag_comes_from_stock(position, columns, customer, need)
     stock_ends_at_the_peak(position.pile, need, columns.size)
     no_bag_is_smaller(bag, need.stock(position.pile, rows))
-    prove rows >= 1
   }
 }
