@@ -39,6 +39,20 @@ test "a hint says so when the fruit is there but can't be reached" with test_tab
   expect caption(tab) == "There's no way to finish from here. Undo, and ask again."
 }
 
+test "a search that's cut short doesn't call the game lost" with test_tabs {
+  tab = open_tab("/")
+  open_stall(tab, 12)
+  pull(tab, [3, 4])
+  expect ask(tab) == "There's no clear way to finish from here. Undo, and ask again."
+  expect tab.count(css(".hinted")) == 0
+}
+
+test "the hint's key does nothing once everyone is served" with test_tabs {
+  tab = open_tab("/")
+  for key in ["1", "4", "2", "4", "h"] { tab.press(key) }
+  expect caption(tab) == "Everyone is served!"
+}
+
 test "a hint for one stall isn't given at the next" with test_tabs {
   tab = open_tab("/")
   pull(tab, [5])
@@ -130,6 +144,18 @@ test "a promise outlasts a reload" with test_tabs {
   tab = open_tab("/")
   follow_a_promise_of_15(tab)
   tab.reload()
+  expect ask(tab).ends_with("You can finish in 15 pulls.")
+}
+
+test "a promise is saved as it's made, and not only at the next pull" with test_tabs {
+  level = levels.all[11]
+  route = find(level, level.opening.after([0, 1]) else never, []).route() else never
+  tab = open_tab("/")
+  open_stall(tab, 12)
+  pull(tab, [1, 2])
+  expect ask(tab).ends_with("You can finish in 15 pulls.")
+  tab.reload()
+  pull(tab, route[2..4].map(column => column + 1))
   expect ask(tab).ends_with("You can finish in 15 pulls.")
 }
 
