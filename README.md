@@ -32,22 +32,34 @@ The brief left these open, and they were decided here:
 
 ## What's proved
 
-These hold for every pyramid, line of orders and pull. They say nothing of a call that panics.
+These hold for every pyramid, line of orders and pull. They say nothing of a call that panics or never ends.
 
 - Every tomato above the bottom row rests on two others.
 - The heavier tomato takes each gap, the left one wins a tie, and the avalanche stops only when nothing is above the gap.
 - Each tomato that rolls comes down one row, and ripens a step just when it lands beside a very ripe one. No other tomato changes, and the pyramid gets lighter by just the one that was pulled.
 - Every bag that's sold has exactly the weight and the ripeness of its order.
 - A tomato that fits is never wasted, the open bag never holds one that doesn't, and a full bag is sold at once. Every pull is counted.
-- Fewer pulls never earn fewer stars. Recording a game never makes a best score worse, and records nothing unless the game is finished.
+- Par earns three stars, up to two more pulls earn two, and fewer pulls never earn fewer.
+- Recording a finished game makes that puzzle's best score the lower of its old one and this game's, and leaves every other puzzle's as it was. An unfinished game records nothing.
+- When an order is found to be impossible to fill, it's one that's still waiting, and no way of playing on fills it.
+- The solver's estimate of the pulls that are left is never too high, and no way beats one that it calls the shortest.
+- On every date, the daily stall's par can be made and can't be beaten.
+- The game that you're in is always the puzzle's opening after the pulls that it lists, whether you pulled, went back or resumed a bookmark.
+- The way that a hint offers begins with the pulls that you've made, goes on with a tomato that can be pulled, and serves everyone.
+- A hint says that there's no way to finish only when there's none.
 - Whatever was hinted before, a hint offers a way whenever a first hint in that position would, and never a longer one.
-- While you're on a way that's remembered from an earlier hint, a hint offers a way that's no longer. Remembering them is only tested.
+- Every way that a hint offers is remembered, through pulls, Undo and Restart. While you're on one, a hint offers a way that's no longer.
+- A bookmark that's resumed on the same puzzle gives back the same position, and every remembered way.
+
+The claims about every way of playing on are stated of a model of the game, in position and pile, and each real pull is proved to follow it. The proofs stop at the answers of these functions. That the page calls them at the right time, and shows and saves what they give, is only tested.
 
 ## What's only tested
 
-- **Par.** The solver is compared with a plain search on generated pyramids of four rows. It then checks that par can be made and can't be beaten, for the twelve stalls and for a year of daily ones.
-- **That stalls never change.** The twelve are pinned, and so is one daily stall from each week of 2027. A daily stall depends on the solver as well as the generator.
-- **Hints and warnings.** Tests follow the hints to the end, through reloads, Undo and Restart, to see that their ways finish as promised. A hint's search is cut short to stay quick, so once you've left the known solution it may offer a longer way than the best, or find none. The warning that an order can't be filled may come some pulls after the game was lost.
+- **The twelve stalls' pars.** The build fails unless each stall's solution serves everyone. A test then runs the proved solver on each, to see that no shorter way does.
+- **That a search finds anything.** The proofs would allow a solver that gave up, or a date whose stall was never found. So the solver is compared with a plain search, on whole games of four rows and on the last four pulls of games with up to seven rows, nine weights and five orders. A stall is made for every day of 2027 and 2028.
+- **That stalls never change.** The twelve are pinned, and so are the daily stalls of those two years and of six distant dates. A daily stall depends on the solver and its estimate, as well as the generator.
+- **How good hints and warnings are.** A hint's search is cut short to stay quick, so once you've left the known solution it may offer a longer way than the best, or find "no clear way". The warning that an order can't be filled may come some pulls after the game was lost.
+- **Hints on the page.** Tests follow them to the end, through reloads, Undo and Restart, and check after each event that the hint on show belongs to the position. Writing a bookmark to the browser, and finding its puzzle again, are only tested too.
 - **The page:** the preview, the drawing, the figures, the keys, touch, saving, and fitting the screen. Of the sound, only its switch is tested.
 
 ## The code
@@ -56,8 +68,9 @@ It's all in site/src, where each file's tests and styles lie beside it.
 
 | Part | Files |
 |-|-|
-| The rules, with their claims | tomato, pyramid, order, stall, puzzle, scores |
+| The rules, with their claims | tomato, pyramid, order, stall, puzzle, attempt, scores |
 | Looking ahead | forecast, supply, solver, hint |
+| Only for the proofs | position, pile, proofs/supply, proofs/solver |
 | The puzzles | levels, daily, notation |
 | The page's state and input | game, bookmark, keys, sound |
 | The picture | scene, layout, fruit, preview, pull_button, furniture, shelf, town, diagram |

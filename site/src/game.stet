@@ -29,7 +29,9 @@ pub var shown_hint: Answer? = none
 pub live hinted_column = @shown_hint?.route()?.get(@stall.pulls.size)
 
 // The hint that's on show is never one for another position.
-tested claim if @shown_hint?.route() is some(route) { route[..@stall.pulls.size] == @stall.pulls and @puzzle.opening.would_finish(route) }
+tested claim if @shown_hint?.route() is some(route) {
+  route[..@stall.pulls.size] == @stall.pulls and @puzzle.opening.would_finish(route)
+}
 
 pub fn show_hint() {
   if @stall.is_finished() { return }
