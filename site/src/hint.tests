@@ -159,6 +159,22 @@ test "a promise is saved as it's made, and not only at the next pull" with test_
   expect ask(tab).ends_with("You can finish in 15 pulls.")
 }
 
+test "a promise holds when two of its pulls are made in the other order" with test_tabs {
+  tab = open_tab("/")
+  tab.click("Sound")  // Without sound, the test needs no Chromium.
+  open_stall(tab, 12)
+  pull(tab, [1, 2])
+  expect ask(tab).ends_with("You can finish in 15 pulls.")
+  pull(tab, [3, 5])
+  position = tab.texts(css("#scene li, #scale"))
+  advice = ask(tab)
+  expect advice.ends_with("You can finish in 15 pulls.")
+  for _ in 0..2 { tab.click("Undo") }
+  pull(tab, [5, 3])
+  expect tab.texts(css("#scene li, #scale")) == position
+  expect ask(tab) == advice
+}
+
 // The ways to leave a position and come back to it.
 type Interruption = reload | wrong_turn | step_back | replay
 
