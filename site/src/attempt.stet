@@ -89,6 +89,14 @@ pub fn Attempt.ask_for_hint(edit self) -> Answer {
     if @stall.pulls.is_prefix_of(route) { promises_at_most(result, route.size) }
   }
 
+  // It's kept too if they came to a position on its way by other pulls.
+  claim every route in old @promised {
+    if @stall.pulls.size <= route.size
+        and @puzzle.opening.position().after(route[..@stall.pulls.size]) == @stall.position() {
+      promises_at_most(result, route.size)
+    }
+  }
+
   answer = hint.find(@puzzle, @stall, @promised)
   proof hint.open_routes_still_finish(@puzzle.opening, @stall)
   if answer.route() is some(route) and not @promised.has(route) {
