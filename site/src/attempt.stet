@@ -1,6 +1,7 @@
 // A player's go at one puzzle. Its parts are kept together so that no handler can put them out of
 // step, since a hint is only true if they agree.
 import ./hint { promises_at_most }
+import ./position { splits_every_route }
 import ./puzzle { Puzzle }
 import ./solver { Answer }
 import ./stall { Stall, passes_through }
@@ -98,7 +99,7 @@ pub fn Attempt.ask_for_hint(edit self) -> Answer {
   }
 
   answer = hint.find(@puzzle, @stall, @promised)
-  proof hint.open_routes_still_finish(@puzzle.opening, @stall)
+  proof splits_every_route(@puzzle.opening.position(), @stall.pulls.size)
   if answer.route() is some(route) and not @promised.has(route) {
     proof passes_through(@puzzle.opening, @stall, route)
     @promised.push(route)

@@ -56,3 +56,13 @@ pub proof fn plays_in_two_parts(position: Position, columns: [Int], count: Int) 
     plays_in_two_parts(next, columns[1..], count - 1)
   }
 }
+
+pub proof fn splits_every_route(position: Position, count: Size) {
+  claim every route: List<Int> {
+    if count <= route.size {
+      position.after(route) == position.after(route[..count])?.after(route[count..])
+    }
+  } by {
+    plays_in_two_parts(position, route, count)
+  }
+}
