@@ -85,6 +85,11 @@ pub fn Attempt.ask_for_hint(edit self) -> Answer {
     every columns: List<Int> { not @stall.position().is_finished_by(columns) }
   }
 
+  // Whatever was hinted before, it's as good as the first hint on a fresh page.
+  claim if hint.find(@puzzle, @stall, []).route() is some(fresh) {
+    promises_at_most(result, fresh.size)
+  }
+
   // A promise is kept whenever the player is on its way.
   claim every route in old @promised {
     if @stall.pulls.is_prefix_of(route) { promises_at_most(result, route.size) }
@@ -99,6 +104,7 @@ pub fn Attempt.ask_for_hint(edit self) -> Answer {
   }
 
   answer = hint.find(@puzzle, @stall, @promised)
+  proof hint.asking_never_spoils_a_later_hint(@puzzle, @stall, @promised)
   proof splits_every_route(@puzzle.opening.position(), @stall.pulls.size)
   if answer.route() is some(route) and not @promised.has(route) {
     proof passes_through(@puzzle.opening, @stall, route)

@@ -26,6 +26,9 @@ pub fn for_date(date: Date) -> Puzzle {
     if result.opening.position().is_finished_by(columns) { columns.size >= result.par() }
   }
 
+  // Its score is saved under its own date.
+  claim result.id == "{date}"
+
   var rng = random.new(date.day_number())
   loop {
     pyramid = random_pyramid(edit rng)
@@ -35,6 +38,9 @@ pub fn for_date(date: Date) -> Puzzle {
     if solution.size < least_par { continue }
     advice =
       "Picked fresh for {date}. Everyone gets the same pyramid, and there's a new one each day."
+
+    // Par can be made, so Puzzle's own check of that never fails.
+    prove opening.pulls.is_empty() and opening.position().is_finished_by(solution)
     return Puzzle { id: id_for(date), title: "Stall of the day", advice, opening, solution }
   }
 }

@@ -65,6 +65,13 @@ spec fn Pyramid.weight_at(self, row: Int, column: Int) -> Int {
   }
 }
 
+// This says it without is_steady, which Pyramid.stack shares with the type's claim.
+pub proof fn every_tomato_rests_on_two(pyramid: Pyramid, row: Int, column: Int) {
+  claim if row >= 1 and pyramid.weight_at(row, column) > 0 {
+    pyramid.weight_at(row - 1, column) > 0 and pyramid.weight_at(row - 1, column + 1) > 0
+  }
+}
+
 // The way that the gap climbs after a pull: its column in each row, from the bottom up.
 pub fn Pyramid.trail(self, column: Int) -> List<Int> {
   require @at(0, column) is not none
