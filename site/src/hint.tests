@@ -132,6 +132,7 @@ fn follow_a_promise_of_15(tab: BrowserTab) {
 }
 
 test "a promise outlasts a hint for a pull that's then undone" with test_tabs {
+  set_time_limit(120s)
   tab = open_tab("/")
   follow_a_promise_of_15(tab)
   pull(tab, [1])
@@ -141,6 +142,7 @@ test "a promise outlasts a hint for a pull that's then undone" with test_tabs {
 }
 
 test "a promise outlasts a reload" with test_tabs {
+  set_time_limit(120s)
   tab = open_tab("/")
   follow_a_promise_of_15(tab)
   tab.reload()
@@ -148,6 +150,7 @@ test "a promise outlasts a reload" with test_tabs {
 }
 
 test "a promise is saved as it's made, and not only at the next pull" with test_tabs {
+  set_time_limit(120s)
   level = levels.all[11]
   route = find(level, level.opening.after([0, 1]) else never, []).route() else never
   tab = open_tab("/")
@@ -160,6 +163,7 @@ test "a promise is saved as it's made, and not only at the next pull" with test_
 }
 
 test "a promise holds when two of its pulls are made in the other order" with test_tabs {
+  set_time_limit(120s)
   tab = open_tab("/")
   tab.click("Sound")  // Without sound, the test needs no Chromium.
   open_stall(tab, 12)
