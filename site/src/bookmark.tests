@@ -45,3 +45,13 @@ test "a saved route that doesn't finish the stall is never hinted" {
   tab.click("Hint")
   expect caption(tab) == "Pull number 1, the 3 oz red. You can make par."
 }
+
+test "a reload doesn't swap the game for another tab's" {
+  first = open_tab("/")
+  first.click("Sound")  // Without sound, the test needs no Chromium.
+  open_stall(first, 12)
+  pull(first, [1, 2])
+  open_stall(open_tab("/"), 2)
+  first.reload()
+  expect first.texts(css("#title, #pulls")) == ["Harvest festival", "2"]
+}
