@@ -1,5 +1,7 @@
-import test_tabs { css, open_tab }
+import test_tabs { BrowserTab, css, open_tab }
 import ./helpers { caption, open_stall, pull }
+import ./stall { Stall }
+import ./wording
 
 with test_tabs
 
@@ -54,4 +56,52 @@ test "a reload doesn't swap the game for another tab's" {
   open_stall(open_tab("/"), 2)
   first.reload()
   expect first.texts(css("#title, #pulls")) == ["Harvest festival", "2"]
+}
+
+type Level = Int where 0 <= it < 3
+type Column = Int where 0 <= it < 4
+type Step = pull(Column) | undo | choose(Level) | reload | close_and_open
+type Side = left | right
+type Steps = List<(Side, Step)> where it.size <= 16
+data ModelGame { level: Level, stall: Stall }
+
+fn new_game(level: Level) -> ModelGame { ModelGame { level, stall: levels.all[level].opening } }
+
+fn expect_to_show(tab: BrowserTab, game: ModelGame) {
+  expect tab.texts(css("#title, #pulls"))
+    == [levels.all[game.level].title, "{game.stall.pulls.size}"]
+  expect tab.texts(css("#scene li")) == game.stall.pyramid.rows.map(wording.row)
+}
+
+test "each tab keeps its own game, and a new one takes up the latest" (steps: Steps) {
+  set_time_limit(120s)
+  var tabs = [open_tab("/"), open_tab("/")]
+  var games = [new_game(0), new_game(0)], latest = new_game(0)
+  tabs[0].click("Sound")  // Without sound, the test needs no Chromium.
+  for (side, step) in steps {
+    edit tab = tabs[Int(side)]
+    edit game = games[Int(side)]
+    before = copy game
+    match step {
+      :pull(column) => if game.stall.pull(column) { pull(tab, [column + 1]) }
+      :undo => if not game.stall.pulls.is_empty() {
+        tab.click("Undo")
+        earlier = before.stall.pulls[..before.stall.pulls.size - 1]
+        game.stall = levels.all[game.level].opening.after(earlier) else never
+      }
+      :choose(level) => {
+        open_stall(tab, level + 1)
+        if level != game.level or game.stall.is_finished() { game = new_game(level) }
+      }
+      :reload => tab.reload()
+      :close_and_open => {
+        tab.close()
+        tab = open_tab("/")
+        game = copy latest
+      }
+    }
+
+    if game != before { latest = game }
+    for i in 0..2 { expect_to_show(tabs[i], games[i]) }
+  }
 }
