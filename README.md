@@ -2,7 +2,7 @@
 
 A puzzle of small avalanches, in HTML and SVG. You run a market stall, and each customer wants an exact weight of tomatoes at one ripeness. Pull fruit from the bottom of the pyramid, plan what rolls down, and serve everyone in as few pulls as you can. There are twelve stalls, and a new one each day.
 
-Point at a tomato in the bottom row to see its avalanche, and click to pull it. On a touch screen, tap once to look and again to pull. The number keys pull too, Z undoes, R restarts and H gives a hint. Your browser keeps your best scores and the game that you're in, with what its hints promised.
+Point at a tomato in the bottom row to see its avalanche, and click to pull it. On a touch screen, tap once to look and again to pull. The number keys pull too, Z undoes, R restarts and H gives a hint. Your browser keeps your best scores and the game that you're in, with what its hints promised. Each tab has its own game, and a new tab takes up the latest.
 
 On a phone held sideways, the whole pyramid, the orders, the caption, the count of pulls and the three buttons are in view together. The advice and the ripeness key may need scrolling, and on the shortest screens so may the shelf under the counter.
 

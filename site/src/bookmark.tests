@@ -1,5 +1,5 @@
 import test_tabs { BrowserTab, css, open_tab }
-import ./helpers { caption, open_stall, pull }
+import ./helpers { caption, open_stall, open_with_bookmark, pull }
 import ./stall { Stall }
 import ./wording
 
@@ -18,32 +18,24 @@ test "a reload carries on from the same place, and Undo still works" {
 }
 
 test "an earlier day's stall can still be finished" {
-  tab = open_tab("/")
-  tab.store(:local, "bookmark", `{"puzzle_id":"2027-02-27","pulls":[0]}`)
-  tab.reload()
+  tab = open_with_bookmark(`{"puzzle_id":"2027-02-27","pulls":[0]}`)
   expect tab.has_text(css(".chalkboard"), "2027-02-27") and tab.texts(css("#pulls")) == ["1"]
 }
 
 test "a damaged bookmark starts afresh" {
-  tab = open_tab("/")
-  tab.store(
-    :local,
-    "bookmark",
+  tab = open_with_bookmark(
     each(
       "nonsense",
       `{"puzzle_id":"gone","pulls":[0]}`,
       `{"puzzle_id":"opening-time","pulls":[0,-4]}`,
-    ),
+    )
   )
-  tab.reload()
   expect tab.texts(css("#title, #pulls")) == ["Opening time", "0"]
 }
 
 test "a saved route that doesn't finish the stall is never hinted" {
-  tab = open_tab("/")
   routes = each("[[]]", "[[4]]", "[[9,9]]", "[[-1]]")
-  tab.store(:local, "bookmark", `{"puzzle_id":"opening-time","pulls":[],"promised":` + routes + `}`)
-  tab.reload()
+  tab = open_with_bookmark(`{"puzzle_id":"opening-time","pulls":[],"promised":` + routes + `}`)
   tab.click("Hint")
   expect caption(tab) == "Pull number 1, the 3 oz red. You can make par."
 }

@@ -12,9 +12,10 @@ import ./stall { Stall }
 live saved_scores = storage.slot("scores", Scores {})
 pub live scores = @saved_scores.value
 
-// The bookmark is read only as the page opens, so that each tab can play its own game.
+// Each tab plays its own game. A new one takes up the game that was last played in any of them.
 live bookmark = storage.slot("bookmark", Bookmark {})
-var attempt = @bookmark.value.resume(@bookmark.value.puzzle())
+live tab_bookmark = storage.slot("tab-bookmark", Bookmark {}, area: :tab)
+var attempt = take_up(@tab_bookmark.found else @bookmark.value)
 pub live puzzle = @attempt.puzzle
 pub live stall = @attempt.stall
 
@@ -32,6 +33,11 @@ pub live hinted_column = @shown_hint?.route()?.get(@stall.pulls.size)
 tested claim if @shown_hint?.route() is some(route) {
   route[..@stall.pulls.size] == @stall.pulls and @puzzle.opening.would_finish(route)
 }
+
+fn take_up(saved: Bookmark) -> Attempt { saved.resume(saved.puzzle()) }
+
+// Another tab may move on before this one has made a pull.
+task keep_the_first_game { @tab_bookmark.set(Bookmark.of(@attempt)) }
 
 pub fn show_hint() {
   if @stall.is_finished() { return }
@@ -89,4 +95,7 @@ fn note_change() {
   save_bookmark()
 }
 
-fn save_bookmark() { @bookmark.set(Bookmark.of(@attempt)) }
+fn save_bookmark() {
+  @bookmark.set(Bookmark.of(@attempt))
+  @tab_bookmark.set(Bookmark.of(@attempt))
+}

@@ -1,7 +1,7 @@
 import codec
 import random { Rng }
 import sha256
-import test_tabs { BrowserTab, css }
+import test_tabs { BrowserTab, css, open_blank_tab }
 import ./notation { read_pyramid, read_stall }
 import ./order { Order }
 import ./puzzle { Puzzle }
@@ -78,6 +78,13 @@ pub fn fingerprint(puzzles: [Puzzle]) -> Text {
   }
 
   codec.hex(sha256.sha256(text)[..8])
+}
+
+pub fn open_with_bookmark(text: Str) -> BrowserTab {
+  tab = open_blank_tab()
+  tab.store(:local, "bookmark", text)
+  tab.visit("/")
+  tab
 }
 
 // The page numbers the bottom row from 1.
