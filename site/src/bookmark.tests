@@ -1,3 +1,4 @@
+import random { Rng }
 import test_tabs { BrowserTab, css, open_tab }
 import ./helpers { caption, open_stall, open_with_bookmark, pull }
 import ./stall { Stall }
@@ -50,14 +51,22 @@ test "a reload doesn't swap the game for another tab's" {
   expect first.texts(css("#title, #pulls")) == ["Harvest festival", "2"]
 }
 
-type Level = Int where 0 <= it < 3
-type Column = Int where 0 <= it < 4
-type Step = pull(Column) | undo | choose(Level) | reload | close_and_open
-type Side = left | right
-type Steps = List<(Side, Step)> where it.size <= 16
-data ModelGame { level: Level, stall: Stall }
+type Step = pull(column: Int) | undo | choose(level: Int) | reload | close_and_open
 
-fn new_game(level: Level) -> ModelGame { ModelGame { level, stall: levels.all[level].opening } }
+// With only three stalls, the tabs often meet at one.
+fn random_step(edit rng: Rng) -> Step {
+  match rng.below(9) {
+    0..=3 => :pull(rng.below(4))
+    4 | 5 => :choose(rng.below(3))
+    6 => :undo
+    7 => :reload
+    else => :close_and_open
+  }
+}
+
+data ModelGame { level: Int, stall: Stall }
+
+fn new_game(level: Int) -> ModelGame { ModelGame { level, stall: levels.all[level].opening } }
 
 fn expect_to_show(tab: BrowserTab, game: ModelGame) {
   expect tab.texts(css("#title, #pulls"))
@@ -65,16 +74,18 @@ fn expect_to_show(tab: BrowserTab, game: ModelGame) {
   expect tab.texts(css("#scene li")) == game.stall.pyramid.rows.map(wording.row)
 }
 
-test "each tab keeps its own game, and a new one takes up the latest" (steps: Steps) {
-  set_time_limit(120s)
+test "each tab keeps its own game, and a new one takes up the latest" {
+  set_time_limit(5m)
+  var rng = random.new(each(0..6))
   var tabs = [open_tab("/"), open_tab("/")]
   var games = [new_game(0), new_game(0)], latest = new_game(0)
   tabs[0].click("Sound")  // Without sound, the test needs no Chromium.
-  for (side, step) in steps {
-    edit tab = tabs[Int(side)]
-    edit game = games[Int(side)]
+  for _ in 0..40 {
+    side = rng.below(2)
+    edit tab = tabs[side]
+    edit game = games[side]
     before = copy game
-    match step {
+    match random_step(edit rng) {
       :pull(column) => if game.stall.pull(column) { pull(tab, [column + 1]) }
       :undo => if not game.stall.pulls.is_empty() {
         tab.click("Undo")
