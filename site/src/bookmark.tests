@@ -51,6 +51,13 @@ test "a reload doesn't swap the game for another tab's" {
   expect first.texts(css("#title, #pulls")) == ["Harvest festival", "2"]
 }
 
+test "a look at another stall doesn't wipe a game, even one that an older page saved" {
+  tab = open_with_bookmark(`{"puzzle_id":"harvest-festival","pulls":[0,1]}`)
+  open_stall(tab, 2)
+  open_stall(tab, 12)
+  expect tab.texts(css("#title, #pulls")) == ["Harvest festival", "2"]
+}
+
 type Step = pull(column: Int) | undo | choose(level: Int) | reload | close_and_open
 
 // With only three stalls, the tabs often meet at one.

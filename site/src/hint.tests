@@ -149,6 +149,17 @@ test "a promise outlasts a reload" with test_tabs {
   expect ask(tab).ends_with("You can finish in 15 pulls.")
 }
 
+test "a promise outlasts a look at another stall" with test_tabs {
+  set_time_limit(120s)
+  tab = open_tab("/")
+  follow_a_promise_of_15(tab)
+  tab.click("Restart")
+  open_stall(tab, 2)
+  open_stall(tab, 12)
+  pull(tab, [1, 2, 3, 5])
+  expect ask(tab) == "Pull number 7, the 2 oz red. You can finish in 15 pulls."
+}
+
 test "a promise is saved as it's made, and not only at the next pull" with test_tabs {
   set_time_limit(120s)
   level = levels.all[11]
