@@ -81,11 +81,12 @@ fn expect_to_show(tab: BrowserTab, game: ModelGame) {
   expect tab.texts(css("#scene li")) == game.stall.pyramid.rows.map(wording.row)
 }
 
-test "each tab keeps its own game, and a new one takes up the latest" {
+test "each tab and each stall keeps its game, and a new tab takes up the latest" {
   set_time_limit(5m)
   var rng = random.new(each(0..6))
   var tabs = [open_tab("/"), open_tab("/")]
   var games = [new_game(0), new_game(0)], latest = new_game(0)
+  var latest_at = List.filled_by(3, new_game)
   tabs[0].click("Sound")  // Without sound, the test needs no Chromium.
   for _ in 0..40 {
     side = rng.below(2)
@@ -101,7 +102,8 @@ test "each tab keeps its own game, and a new one takes up the latest" {
       }
       :choose(level) => {
         open_stall(tab, level + 1)
-        if level != game.level or game.stall.is_finished() { game = new_game(level) }
+        if level != game.level or game.stall.is_finished() { game = copy latest_at[level] }
+        if game.stall.is_finished() { game = new_game(level) }
       }
       :reload => tab.reload()
       :close_and_open => {
@@ -111,7 +113,11 @@ test "each tab keeps its own game, and a new one takes up the latest" {
       }
     }
 
-    if game != before { latest = game }
+    if game != before {
+      latest = game
+      latest_at[game.level] = game
+    }
+
     for i in 0..2 { expect_to_show(tabs[i], games[i]) }
   }
 }

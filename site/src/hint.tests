@@ -191,7 +191,7 @@ test "a promise holds when two of its pulls are made in the other order" with te
 }
 
 // The ways to leave a position and come back to it.
-type Interruption = reload | wrong_turn | step_back | replay
+type Interruption = reload | wrong_turn | step_back | replay | other_stall
 
 fn interrupt(tab: BrowserTab, interruption: Interruption, pulled: [Int]) {
   match interruption {
@@ -211,6 +211,12 @@ fn interrupt(tab: BrowserTab, interruption: Interruption, pulled: [Int]) {
       tab.click("Restart")
       tab.click("Hint")
       pull(tab, pulled)
+    }
+    :other_stall => {
+      open_stall(tab, 1)
+      tab.click("Hint")
+      open_stall(tab, 12)
+      expect tab.texts(css("#pulls")) == ["{pulled.size}"]
     }
   }
 }
