@@ -2,7 +2,7 @@
 
 A puzzle of small avalanches, in HTML and SVG. You run a market stall, and each customer wants an exact weight of tomatoes at one ripeness. Pull fruit from the bottom of the pyramid, plan what rolls down, and serve everyone in as few pulls as you can. There are twelve stalls, and a new one each day.
 
-Point at a tomato in the bottom row to see its avalanche, and click to pull it. On a touch screen, tap once to look and again to pull. The number keys pull too, Z undoes, R restarts and H gives a hint. Your browser keeps your best scores and the game that you're in, with what its hints promised. Each tab has its own game, and a new tab takes up the latest.
+Point at a tomato in the bottom row to see its avalanche, and click to pull it. On a touch screen, tap once to look and again to pull. The number keys pull too, Z undoes, R restarts and H gives a hint. Your browser keeps your best scores and your game at each stall, with what its hints promised. Each tab has its own game, and a new tab takes up the latest.
 
 On a phone held sideways, the whole pyramid, the orders, the caption, the count of pulls and the three buttons are in view together. The advice and the ripeness key may need scrolling, and on the shortest screens so may the shelf under the counter.
 
@@ -27,7 +27,8 @@ The brief left these open, and they were decided here:
 - Customers are served in turn. A tomato that fits the open bag always goes in, and any other goes in the sauce pot.
 - Par is the fewest pulls possible, and earns three stars. Up to two more pulls earn two. Undo and hints are free.
 - A hint never promises more pulls than a freshly loaded page would in the same position.
-- If you follow the hints, you finish in no more pulls than any of them promised. A promise outlasts Undo, Restart and a reload, and holds whenever you're back on its way, until you open a stall anew.
+- If you follow the hints, you finish in no more pulls than any of them promised. A promise outlasts Undo, Restart, a reload and a visit to another stall. It holds in every position on its way, however you came there.
+- Choosing a stall carries on with the game that was last played there, in any tab, or starts over if that was finished.
 - A stall never changes its pyramid, its orders or its par, since scores are saved against it. That goes for each date's stall too.
 
 ## What's proved
@@ -48,8 +49,8 @@ These hold for every pyramid, line of orders and pull. They say nothing of a cal
 - The way that a hint offers begins with the pulls that you've made, goes on with a tomato that can be pulled, and serves everyone.
 - A hint says that there's no way to finish only when there's none.
 - Whatever was hinted before, a hint offers a way whenever a first hint in that position would, and never a longer one.
-- Every way that a hint offers is remembered, through pulls, Undo and Restart. While you're on one, a hint offers a way that's no longer.
-- A bookmark that's resumed on the same puzzle gives back the same position, and every remembered way.
+- Every way that a hint offers is remembered, through pulls, Undo and Restart. In any position along one, a hint offers a way that's no longer.
+- A bookmark that's resumed on the same puzzle gives back the same position, and every remembered way. Marking one puzzle's place changes no other's, and drops no way that was saved before.
 
 The claims about every way of playing on are stated of a model of the game, in position and pile, and each real pull is proved to follow it. The proofs stop at the answers of these functions. That the page calls them at the right time, and shows and saves what they give, is only tested.
 

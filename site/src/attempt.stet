@@ -19,12 +19,6 @@ pub type Attempt {
     @puzzle == old @puzzle and (old @promised).is_prefix_of(@promised)
   }
 
-pub fn Attempt.new(puzzle: Puzzle) -> Attempt {
-  claim result.puzzle == puzzle and result.stall == puzzle.opening and result.promised.is_empty()
-
-  Attempt { puzzle, stall: puzzle.opening, promised: [] }
-}
-
 // Starts afresh if the pulls can't be made, and leaves out any route that doesn't finish the
 // puzzle.
 pub fn Attempt.resume(puzzle: Puzzle, pulls: [Int], routes: [List<Int>]) -> Attempt {

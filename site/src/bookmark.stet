@@ -7,11 +7,46 @@ import ./daily
 import ./levels
 import ./puzzle { Puzzle }
 
-pub data Bookmark { puzzle_id: Text = "", pulls: List<Int> = [], promised: List<List<Int>> = [] }
+pub data Place { pulls: List<Int> = [], promised: List<List<Int>> = [] }
+Place is Json
+
+// The puzzle that was played last and the place in it, and then the other puzzles' places, by id.
+pub data Bookmark {
+  puzzle_id: Text = "",
+  pulls: List<Int> = [],
+  promised: List<List<Int>> = [],
+  others: Map<Text, Place> = Map(),
+}
+
 Bookmark is Json
 
-pub fn Bookmark.of(attempt: Attempt) -> Bookmark {
-  Bookmark { puzzle_id: attempt.puzzle.id, pulls: attempt.stall.pulls, promised: attempt.promised }
+fn Bookmark.place_in(self, puzzle_id: Str) -> Place {
+  if puzzle_id == @puzzle_id { return Place { pulls: @pulls, promised: @promised } }
+  @others.get(puzzle_id) else Place {}
+}
+
+pub fn Bookmark.mark(edit self, attempt: Attempt) {
+  spec before = old self
+  claim @puzzle_id == attempt.puzzle.id
+
+  // Resuming it gives back the same position, and every promise.
+  claim @resume(attempt.puzzle).stall.pulls == attempt.stall.pulls
+  claim @resume(attempt.puzzle).stall.position() == attempt.stall.position()
+  claim every route in attempt.promised { @resume(attempt.puzzle).promised.has(route) }
+
+  // No other puzzle's game changes, and no promise is lost, even one from another tab.
+  claim every puzzle: Puzzle {
+    puzzle.id == @puzzle_id or @resume(puzzle) == before.resume(puzzle)
+  }
+
+  claim before.place_in(@puzzle_id).promised.is_prefix_of(@promised)
+
+  known = @place_in(attempt.puzzle.id).promised
+  @others[@puzzle_id] = Place { pulls: @pulls, promised: @promised }
+  @others.retain((id, place) => id != attempt.puzzle.id and place != Place {})
+  @puzzle_id = attempt.puzzle.id
+  @pulls = attempt.stall.pulls
+  @promised = known + attempt.promised.filter(route => not known.has(route))
 }
 
 // A bookmark for a puzzle that this page doesn't have opens the first stall.
@@ -20,14 +55,7 @@ pub fn Bookmark.puzzle(self) -> Puzzle {
   levels.all.first_where(level => level.id == @puzzle_id) else levels.all[0]
 }
 
-// Starts afresh if the bookmark belongs to another puzzle.
 pub fn Bookmark.resume(self, puzzle: Puzzle) -> Attempt {
-  if puzzle.id == @puzzle_id { Attempt.resume(puzzle, @pulls, @promised) } else { Attempt(puzzle) }
-}
-
-pub proof fn keeps_the_place_and_every_promise(saved: Attempt) {
-  spec resumed = Bookmark.of(saved).resume(saved.puzzle)
-  claim resumed.stall.pulls == saved.stall.pulls
-    and resumed.stall.position() == saved.stall.position()
-  claim every route in saved.promised { resumed.promised.has(route) }
+  place = @place_in(puzzle.id)
+  Attempt.resume(puzzle, place.pulls, place.promised)
 }

@@ -37,13 +37,13 @@ tested claim if @shown_hint?.route() is some(route) {
 fn take_up(saved: Bookmark) -> Attempt { saved.resume(saved.puzzle()) }
 
 // Another tab may move on before this one has made a pull.
-task keep_the_first_game { @tab_bookmark.set(Bookmark.of(@attempt)) }
+task keep_the_first_game { save_in_tab(@attempt) }
 
 pub fn show_hint() {
   if @stall.is_finished() { return }
   known_routes = @attempt.promised.size
   @shown_hint = @attempt.ask_for_hint()
-  if @attempt.promised.size > known_routes { save_bookmark() }
+  if @attempt.promised.size > known_routes { save(@attempt) }
   @aim = none
 }
 
@@ -70,11 +70,11 @@ fn record_score(puzzle_id: Str, finished: Stall) {
   @saved_scores.change(it => it.record(puzzle_id, finished))
 }
 
-// Choosing the puzzle that's under way carries on with it.
+// Choosing a puzzle that's under way carries on with it, and one that's finished starts over.
 pub fn open(chosen: Puzzle) {
   if chosen.id == @puzzle.id and not @stall.is_finished() { return }
-  @attempt = Attempt(chosen)
-  restart()
+  @attempt = @bookmark.value.resume(chosen)
+  rewind_to(if @stall.is_finished() { 0 } else { @stall.pulls.size })
 }
 
 pub fn undo() {
@@ -92,10 +92,12 @@ fn rewind_to(pull_count: Int) {
 
 fn note_change() {
   @shown_hint = none
-  save_bookmark()
+  save(@attempt)
 }
 
-fn save_bookmark() {
-  @bookmark.set(Bookmark.of(@attempt))
-  @tab_bookmark.set(Bookmark.of(@attempt))
+fn save(played: Attempt) {
+  @bookmark.change(it => it.mark(played))
+  save_in_tab(played)
 }
+
+fn save_in_tab(played: Attempt) { @tab_bookmark.change(it => it.mark(played)) }
