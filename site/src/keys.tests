@@ -1,4 +1,5 @@
 import test_tabs { css, open_tab }
+import ./helpers { caption, open_with_bookmark }
 
 with test_tabs
 
@@ -16,6 +17,14 @@ test "a held key pulls once" {
   tab.key_down("1")
   tab.key_repeat("1")
   expect tab.texts(css("#pulls")) == ["1"]
+}
+
+// With a search for each repeat, this runs out of time.
+test "holding the hint's key doesn't freeze the page" {
+  tab = open_with_bookmark(`{"puzzle_id":"harvest-festival","pulls":[2,3]}`)
+  tab.key_down("h")
+  for _ in 0..150 { tab.key_repeat("h") }
+  expect caption(tab) == "There's no clear way to finish from here. Undo, and ask again."
 }
 
 test "keys don't reach the game through a dialog" {
