@@ -27,6 +27,13 @@ test "holding the hint's key doesn't freeze the page" {
   expect caption(tab) == "There's no clear way to finish from here. Undo, and ask again."
 }
 
+test "hammering any tool's key doesn't freeze the page" {
+  tool = tools[each(0..tools.size)]
+  tab = open_with_bookmark(`{"puzzle_id":"harvest-festival","pulls":[0]}`)
+  for _ in 0..150 { tab.press(tool.keys) }
+  expect tab.texts(css("#pulls")) == [if tool.id == :hint { "1" } else { "0" }]
+}
+
 test "keys don't reach the game through a dialog" {
   tab = open_tab("/")
   tab.click(each("Stalls", "How to play"))
