@@ -41,10 +41,13 @@ task keep_the_first_game { save_in_tab(@attempt) }
 
 pub fn show_hint() {
   if @stall.is_finished() { return }
+  @aim = none
+
+  // A search holds up the page, and a held key asks many times a second.
+  if @shown_hint is not none { return }
   known_routes = @attempt.promised.size
   @shown_hint = @attempt.ask_for_hint()
   if @attempt.promised.size > known_routes { save(@attempt) }
-  @aim = none
 }
 
 pub fn use_finger(is_finger: Bool) { @is_using_finger = is_finger }
