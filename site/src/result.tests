@@ -43,6 +43,17 @@ test "undoing the last pull before the card appears calls the card off" {
   expect tab.is_visible("Perfetto!")
 }
 
+test "the card doesn't land on top of the market" {
+  tab = open_tab("/")
+  pull(tab, [1, 4, 2, 4])
+  tab.click("Stalls")
+  wait(2s)
+  expect tab.texts(css("dialog h2")) == ["The market"]
+  tab.click(css("#stall-3"))
+  wait(2s)
+  expect tab.count(css("dialog")) == 0 and tab.texts(css("#title")) == ["A little sauce"]
+}
+
 test "two tabs that play at once keep each other's stars" {
   first = open_tab("/")
   second = open_tab("/")
