@@ -1,5 +1,5 @@
 import test_tabs { css, open_tab, wait }
-import ./helpers { open_stall, pull }
+import ./helpers { open_stall, open_with_bookmark, pull }
 
 with test_tabs
 
@@ -52,6 +52,23 @@ test "the card doesn't land on top of the market" {
   tab.click(css("#stall-3"))
   wait(2s)
   expect tab.count(css("dialog")) == 0 and tab.texts(css("#title")) == ["A little sauce"]
+}
+
+test "the card waits for any other dialog, and is shown just once" {
+  (button, heading) = each(("Stalls", "The market"), ("How to play", "How to play"))
+  tab = open_with_bookmark(`{"puzzle_id":"opening-time","pulls":[0,3,1]}`)
+  tab.click("Sound")  // Without sound, the test needs no Chromium.
+  pull(tab, [4])
+  if each(false, true) { tab.reload() }
+  for card in ["Perfetto!", ""] {
+    tab.click(button)
+    wait(2s)
+    expect tab.texts(css("dialog h2")) == [heading]
+    tab.click("Close")
+    wait(2s)
+    expect tab.texts(css("dialog h2")).join("") == card
+    tab.press("escape")
+  }
 }
 
 test "two tabs that play at once keep each other's stars" {
