@@ -13,7 +13,7 @@ table praise(star_count: Int) -> Str {
   else => "Everyone is served"
 }
 
-pub view ResultCard(on.browse) {
+pub view ResultCard(must_wait: Bool, on.browse) {
   var is_open = false
 
   task let_the_last_bag_leave {
@@ -26,7 +26,7 @@ pub view ResultCard(on.browse) {
     on.browse()
   }
 
-  if @is_open {
+  if @is_open and not must_wait {
     <dialog.Dialog class="result" aria-labelledby="praise" on.close={@is_open = false}>
       <Verdict/>
       <div class="row">
