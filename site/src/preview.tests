@@ -42,6 +42,13 @@ test "a finger previews with one tap, and pulls with a second on the same tomato
   expect tab.texts(css("#pulls")) == ["1"]
 }
 
+test "after a touch, the mouse isn't told to tap again" {
+  tab = open_tab("/")
+  tab.tap(css("#pull-2"))
+  tab.hover(css("#pull-1"))
+  expect caption(tab) == "This goes in Mei's bag."
+}
+
 test "the preview says what will ripen, and that tomato then does" {
   tab = open_tab("/")
   open_stall(tab, 5)
