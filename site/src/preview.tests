@@ -1,4 +1,4 @@
-import test_tabs { css, open_blank_tab, open_tab }
+import test_tabs { BrowserTab, css, open_blank_tab, open_tab }
 import ./helpers { caption, open_stall, pull, share_a_center }
 
 with test_tabs
@@ -47,6 +47,36 @@ test "after a touch, the mouse isn't told to tap again" {
   tab.tap(css("#pull-2"))
   tab.hover(css("#pull-1"))
   expect caption(tab) == "This goes in Mei's bag."
+}
+
+type Device = mouse | keyboard | finger
+
+fn aim_with(tab: BrowserTab, device: Device, button: Str) {
+  match device {
+    :mouse => tab.hover(button)
+    :keyboard => while not tab.is_focused(button) { tab.press("tab") }
+    :finger => tab.tap(button)
+  }
+}
+
+test "each device previews and pulls in its own way, whichever was used before" {
+  set_time_limit(120s)
+  earlier = Device.all[each(0..Device.all.size)]
+  device = Device.all[each(0..Device.all.size)]
+  tab = open_tab("/")
+  aim_with(tab, earlier, css("#pull-3"))
+  aim_with(tab, device, css("#pull-4"))
+  expect caption(tab).starts_with("This goes in Mei's bag.") and tab.texts(css("#pulls")) == ["0"]
+  expect caption(tab).ends_with("Tap again to pull.") == (device == :finger)
+  match device {
+    :mouse => tab.click(css("#pull-4"))
+    :keyboard => tab.press("enter")
+    :finger => tab.tap(css("#pull-4"))
+  }
+
+  // Only a finger has left the place, so the others preview the tomato that rolled into it.
+  expect tab.texts(css("#pulls")) == ["1"]
+  expect (tab.count(css(".aimed")) == 0) == (device == :finger)
 }
 
 test "the preview says what will ripen, and that tomato then does" {
