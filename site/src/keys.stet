@@ -18,6 +18,7 @@ fn pull_command(column: Int) -> Command<Move> {
 }
 
 pub fn press(key: KeyEvent) {
+  game.use_finger(false)
   pulls = List.filled_by(game.stall.pyramid.width(), pull_command)
   move = @listener.press(key, tools + pulls) else return
   match move {

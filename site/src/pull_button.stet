@@ -6,6 +6,11 @@ pub view PullButton(column: Int) {
   // A finger can't hover, so its first tap previews and its second pulls.
   var is_first_tap = false
 
+  fn begin_hover() {
+    game.use_finger(false)
+    game.aim_at(column)
+  }
+
   fn begin_press(is_finger: Bool) {
     @is_first_tap = is_finger and game.aim != column
     game.use_finger(is_finger)
@@ -29,7 +34,7 @@ pub view PullButton(column: Int) {
     style.left="{at.x / layout.width * 100.0}%"
     style.top="{at.y / layout.height * 100.0}%"
     style.width="{layout.pitch(pyramid) / layout.width * 100.0}%"
-    on.pointerenter={if not event.touch { game.aim_at(column) }}
+    on.pointerenter={if not event.touch { begin_hover() }}
     on.pointerleave={if not event.touch { game.stop_aiming_at(column) }}
     on.focus={game.aim_at(column)}
     on.blur={game.stop_aiming_at(column)}
