@@ -43,7 +43,9 @@ view Page() {
       <div class="board"><Chalkboard/></div>
     </main>
     <toasts.ToastList/>
-    if game.stall.is_finished() { <ResultCard must_wait={@panel is not none} on.browse={@panel = :picker}/> }
+    if game.stall.is_finished() {
+      <ResultCard must_wait={@panel is not none} on.browse={@panel = :picker}/>
+    }
     if @panel == :picker { <Picker on.close={@panel = none}/> }
     if @panel == :help { <Help on.close={@panel = none}/> }
   </div>

@@ -69,6 +69,10 @@ fn open_phone(width: Int, height: Int) -> BrowserTab {
   tab
 }
 
+test "the sound can be turned off on the narrowest phone" {
+  expect is_on_screen(open_phone(320, 568).bounding_box("Sound"), 320, 568)
+}
+
 // This is the height of a line of 12 px type.
 const least_readable_height = 13.5
 
