@@ -73,6 +73,21 @@ test "the sound can be turned off on the narrowest phone" {
   expect is_on_screen(open_phone(320, 568).bounding_box("Sound"), 320, 568)
 }
 
+// The page doesn't scroll sideways, so whatever is past its edge can't be reached.
+test "at no width is a button, an order or the title cut off" {
+  set_time_limit(120s)
+  tab = if each(true, false) { open_phone(320, 568) } else { open_tab("/") }
+  open_stall(tab, 12)
+  var too_narrow = List<Int>()
+  for width in 320..=1040 by 8 {
+    tab.resize(width, 568)
+    boxes = tab.bounding_boxes(css("button, h1, .bubble, #caption"))
+    if boxes.any(box => box.x < 0.0 or box.x + box.width > F64(width)) { too_narrow.push(width) }
+  }
+
+  expect too_narrow == []
+}
+
 // This is the height of a line of 12 px type.
 const least_readable_height = 13.5
 
