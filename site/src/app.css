@@ -129,3 +129,8 @@ main {
   nav button { gap: 0; padding-inline: 0.65rem }
   nav span { font-size: 0 }
 }
+
+/* On the narrowest phones, the name takes two lines to leave room for the buttons. */
+@media (width < 22.5rem) {
+  h1 { line-height: 1.05; text-align: center; white-space: normal }
+}
