@@ -58,6 +58,25 @@ test "a look at another stall doesn't wipe a game, even one that an older page s
   expect tab.texts(css("#title, #pulls")) == ["Harvest festival", "2"]
 }
 
+test "while the browser's storage is full, each stall still keeps its game" {
+  tab = open_tab("/")
+  tab.click("Sound")  // Without sound, the test needs no Chromium.
+  tab.set_storage_full(true)
+  pull(tab, [1, 4])
+  open_stall(tab, 2)
+  open_stall(tab, 1)
+  expect tab.texts(css("#title, #pulls")) == ["Opening time", "2"]
+}
+
+test "a tab that slept through another's game doesn't wipe it" {
+  tab = open_tab("/")
+  tab.hide()
+  tab.store(:local, "bookmark", `{"puzzle_id":"sauce","pulls":[1,3]}`, is_heard: false)
+  tab.show()
+  open_stall(tab, 3)
+  expect tab.texts(css("#title, #pulls")) == ["A little sauce", "2"]
+}
+
 type Step = pull(column: Int) | undo | choose(level: Int) | reload | close_and_open
 
 // With only three stalls, the tabs often meet at one.
