@@ -76,6 +76,7 @@ fn record_score(puzzle_id: Str, finished: Stall) {
 // Choosing a puzzle that's under way carries on with it, and one that's finished starts over.
 pub fn open(chosen: Puzzle) {
   if chosen.id == @puzzle.id and not @stall.is_finished() { return }
+  @bookmark.read_again()  // A tab that was frozen has missed what the others saved.
   @attempt = @bookmark.value.resume(chosen)
   rewind_to(if @stall.is_finished() { 0 } else { @stall.pulls.size })
 }
