@@ -13,6 +13,14 @@ It's written in Stet, whose pages are experimental. It has only been tried in Ch
     stet test           # runs the tests, some of them in Chromium
     stet release        # writes the site to site/dist
 
+## Questions for the owner
+
+- **Should a hint search for longer?** It takes about half a second on the largest stall. After pulling 3 and 4 there, it finds "no clear way", though a much wider search finishes in 18 pulls. That would have to run in the background.
+- **Is the wait for the daily stall too long?** Making it holds up the page, at each reload too. That's a quarter of a second on a usual day of 2027 and nearly two on the worst, and a phone may take longer. The stalls could be made ahead of time, for a larger download.
+- **Should an earlier day's stall be offered?** An unfinished one can be played past midnight, but once you leave it the market has only today's.
+- **Should a pen need two taps?** It's treated as a mouse, so one that can't hover pulls with no preview. Treating it as a finger would slow those that can.
+- **Should scores outlast a crash?** A browser that's killed just after a game can lose that score. Preventing it means moving everyone's scores to another kind of storage.
+
 ## The rules
 
 - The heavier of the two tomatoes above a gap rolls into it, and the left one wins a tie. That goes on until there's nothing above the gap, so no fruit is left hanging.
@@ -44,7 +52,7 @@ These hold for every pyramid, line of orders and pull. They say nothing of a cal
 - Recording a finished game makes that puzzle's best score the lower of its old one and this game's, and leaves every other puzzle's as it was. An unfinished game records nothing.
 - When an order is found to be impossible to fill, it's one that's still waiting, and no way of playing on fills it.
 - The solver's estimate of the pulls that are left is never too high, and no way beats one that it calls the shortest.
-- On every date, the daily stall's par can be made and can't be beaten.
+- On every date, the daily stall's par can be made and can't be beaten, and its id is that date.
 - The game that you're in is always the puzzle's opening after the pulls that it lists, whether you pulled, went back or resumed a bookmark.
 - The way that a hint offers begins with the pulls that you've made, goes on with a tomato that can be pulled, and serves everyone.
 - A hint says that there's no way to finish only when there's none.
@@ -60,7 +68,8 @@ The claims about every way of playing on are stated of a model of the game, in p
 - **That a search finds anything.** The proofs would allow a solver that gave up, or a date whose stall was never found. So the solver is compared with a plain search, on whole games of four rows and on the last four pulls of games with up to seven rows, nine weights and five orders. A stall is made for every day of 2027 and 2028.
 - **That stalls never change.** The twelve are pinned, and so are the daily stalls of those two years and of six distant dates. A daily stall depends on the solver and its estimate, as well as the generator.
 - **How good hints and warnings are.** A hint's search is cut short to stay quick, so once you've left the known solution it may offer a longer way than the best, or find "no clear way". The warning that an order can't be filled may come some pulls after the game was lost.
-- **Hints on the page.** Tests follow them to the end, through reloads, Undo and Restart, and check after each event that the hint on show belongs to the position. Writing a bookmark to the browser, and finding its puzzle again, are only tested too.
+- **Hints on the page.** Tests follow them to the end, through reloads, Undo, Restart and visits to another stall, and check after each event that the hint on show belongs to the position.
+- **Bookmarks in the browser.** Writing one, and finding its puzzle again, are tested by comparing two tabs with a model as they play, change stalls, reload and close.
 - **The page:** the preview, the drawing, the figures, the keys, touch, saving, and fitting the screen. Of the sound, only its switch is tested.
 
 ## The code

@@ -9,7 +9,7 @@ import ./stall { Stall, passes_through }
 pub type Attempt {
   pub readonly puzzle: Puzzle,
   pub readonly stall: Stall,
-  // Every route that a hint has offered since this puzzle was opened.
+  // Every route that a hint has offered for this puzzle.
   pub readonly promised: List<List<Int>>,
 }
   claim @puzzle.opening.leads_to(@stall)
