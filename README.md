@@ -13,13 +13,13 @@ It's written in Stet, whose pages are experimental. It has only been tried in Ch
     stet test           # runs the tests, some of them in Chromium
     stet release        # writes the site to site/dist
 
-## Questions for the owner
+## Limits
 
-- **Should a hint search for longer?** It takes about half a second on the largest stall. After pulling 3 and 4 there, it finds "no clear way", though a much wider search finishes in 18 pulls. That would have to run in the background.
-- **Is the wait for the daily stall too long?** Making it holds up the page, at each reload too. That's a quarter of a second on a usual day of 2027 and nearly two on the worst, and a phone may take longer. The stalls could be made ahead of time, for a larger download.
-- **Should an earlier day's stall be offered?** An unfinished one can be played past midnight, but once you leave it the market has only today's.
-- **Should a pen need two taps?** It's treated as a mouse, so one that can't hover pulls with no preview. Treating it as a finger would slow those that can.
-- **Should scores outlast a crash?** A browser that's killed just after a game can lose that score. Preventing it means moving everyone's scores to another kind of storage.
+- **A hint's search is cut short.** It takes about half a second on stall 12. After pulling 3 and 4 there, it finds "no clear way", though a much wider search finishes in 18 pulls.
+- **Making the daily stall holds up the page,** at each reload too. That's a quarter of a second on a usual day of 2027 and nearly two on the worst, and a phone may take longer.
+- **Earlier days' stalls aren't offered.** An unfinished one can be played past midnight, but once you leave it the market has only today's.
+- **A pen pulls at one tap.** It's treated as a mouse, so one that can't hover gets no preview.
+- **A score may not outlast a crash.** A browser that's killed just after a game can lose it.
 
 ## The rules
 
@@ -38,6 +38,33 @@ The brief left these open, and they were decided here:
 - If you follow the hints, you finish in no more pulls than any of them promised. A promise outlasts Undo, Restart, a reload and a visit to another stall. It holds in every position on its way, however you came there.
 - Choosing a stall carries on with the game that was last played there, in any tab, or starts over if that was finished.
 - A stall never changes its pyramid, its orders or its par, since scores are saved against it. That goes for each date's stall too.
+
+## Making and sharing a stall
+
+"Make a stall", in the market, opens your draft: a title of up to 30 characters, a full pyramid of 3 to 7 rows, and 1 to 5 orders of 1 to 40 oz. Choose a tomato in the picture, and then its weight and ripeness. On a keyboard, the arrows choose, 1 to 9 set the weight, and G, O, R and V the ripeness. The draft outlasts a reload.
+
+Check answers with a *par*, which can't be beaten, or a *target*, which might be. Or it says that the stall certainly can't be finished, or that it couldn't tell. Up to four rows it's always certain, and a stall gets the same answer on every device. It runs in the background and can be cancelled, and changing a tomato or an order withdraws its answer. Only a stall with a par or a target can be saved, played or shared.
+
+Saved stalls are under "My stalls", and play like any other. A target earns stars as a par does, but is never called par or unbeatable, and stays when it's beaten. These stars don't count toward the 36. Made stalls with the same pyramid and orders are one stall, which saving renames and opening a link doesn't. The list holds 50, and drops nothing when it's full. Removing a stall asks first, and keeps its best score.
+
+"Share" shows a link of at most 500 characters after the site's address. Opening it plays that stall, and lists it if there's room. One that's cut short, breaks a limit or wouldn't pass Check gets a message, and changes nothing that's saved.
+
+These must always hold:
+
+- Every made stall that can be played can be finished in the pulls shown, and one called par can't be beaten, whatever a link says.
+- A link gives back exactly the stall that was shared.
+- Making, opening or removing a stall never changes another stall's game, promises or best score.
+
+The ticket left these open, and they were decided here:
+
+- A *character* is a Unicode code point, so 🍅 is one and a flag is two. Thirty of the longest emoji wouldn't fit in a link. A longer title can be typed, but not saved or shared.
+- A link holds only the title, the pyramid and the orders. The browser that opens it runs Check for itself.
+- A link to a stall that you've listed opens it under your title for it.
+- Each tab has its own draft, and a new tab takes up the latest. Copying the current stall replaces the draft, title and all.
+- Rows come and go at the bottom of the pyramid, and one that's taken away comes back as it was.
+- Sharing a draft doesn't save it. While the list is full, a draft can still be played and shared, and a listed stall renamed.
+- A removed stall keeps its game and its promises too. If it's the one that you're playing, you play on.
+- If two tabs take the last place in the list at the same instant, both stalls are kept.
 
 ## What's proved
 
