@@ -2,6 +2,7 @@ import codec
 import random { Rng }
 import sha256
 import test_tabs { BrowserTab, css, open_blank_tab }
+import ./design { Design }
 import ./notation { read_pyramid, read_stall }
 import ./order { Order }
 import ./puzzle { Puzzle }
@@ -12,6 +13,12 @@ import ./tomato { Ripeness }
 pub fn stall_after(pyramid: Str, orders: Str, pulls: [Int]) -> Stall {
   opening = read_stall(pyramid, orders) else panic("that isn't a stall")
   opening.after(pulls) else panic("those pulls can't be made")
+}
+
+pub const little_one = "4r / 5o 3g / 2g 6v 1r"
+
+pub fn design_of(pyramid: Str, orders: Str) -> Design {
+  Design.copy_of(stall_after(pyramid, orders, [])) else panic("that breaks a limit")
 }
 
 // Some have few weights, and so many ties, and some have no very ripe fruit.

@@ -1,9 +1,12 @@
 // A pyramid as the claims see it. Its tomatoes have no ids, so two pyramids that play alike make
-// the same pile. None of this runs.
+// the same pile. Of all this, only Kind is used by code that runs.
+import json { Json }
 import ./pyramid { Pyramid }
 import ./tomato { Ripeness, Tomato, Weight }
 
 pub data Kind { weight: Weight, ripeness: Ripeness }
+Kind is Json
+
 pub spec data Pile { rows: List<List<Kind?>> }
 
 pub spec fn kind_of(place: Tomato?) -> Kind? {

@@ -1,4 +1,5 @@
 // One tomato: what it weighs, and how ripe it is.
+import json { Json }
 
 // Weights are whole ounces, and one digit fits on a tomato.
 pub type Weight = Int where 1 <= it <= 9
@@ -9,6 +10,8 @@ pub table Ripeness | label: Str  | letter: Str {
   red              | "red"       | "r"
   very_ripe        | "very ripe" | "v"
 }
+
+Ripeness is Json
 
 // The id tells twins apart, so that the picture can follow each one as it rolls.
 pub data Tomato { id: Int, weight: Weight, ripeness: Ripeness }
