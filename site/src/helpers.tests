@@ -5,6 +5,7 @@ import test_tabs { BrowserTab, css, open_blank_tab }
 import ./design { Design }
 import ./notation { read_pyramid, read_stall }
 import ./order { Order }
+import ./pile { Kind }
 import ./puzzle { Puzzle }
 import ./pyramid { Pyramid }
 import ./stall { Stall }
@@ -19,6 +20,60 @@ pub const little_one = "4r / 5o 3g / 2g 6v 1r"
 
 pub fn design_of(pyramid: Str, orders: Str) -> Design {
   Design.copy_of(stall_after(pyramid, orders, [])) else panic("that breaks a limit")
+}
+
+// Check gives this a target of 17, though these 14 pulls finish it.
+pub fn beatable() -> Design {
+  design_of(
+    "4o/9g 6g/1r 8v 1g/1v 6r 4r 4o/1v 3v 1o 5g 7v/9g 2v 9o 7r 5v 4r/5g 6g 1o 9g 4v 3v 1o",
+    "7o 5r 13v 5r",
+  )
+}
+
+pub const shortcut: List<Int> = [3, 3, 5, 6, 5, 6, 5, 5, 5, 3, 3, 6, 5, 5]
+
+// Check can't tell whether this can be finished.
+pub fn too_hard() -> Design {
+  design_of(
+    "1o/2r 9r/7r 2o 7v/2v 9v 1o 9v/7r 2o 3v 3g 8o/5g 1v 5g 6o 4o 6g/1r 3o 8r 3g 8o 3v 5r",
+    "7v 2o 5v 14v",
+  )
+}
+
+pub fn random_design(
+  edit rng: Rng,
+  row_count: Int,
+  order_count: Size,
+  heaviest_order: Int,
+) -> Design {
+  var tomatoes = List<Kind>(), orders = List<Order>()
+  for _ in 0..row_count * (row_count + 1) / 2 {
+    tomatoes.push(Kind { weight: rng.between(1, 9), ripeness: Ripeness.all[rng.below(4)] })
+  }
+
+  for _ in 0..order_count {
+    orders.push(Order {
+      weight: rng.between(1, heaviest_order),
+      ripeness: Ripeness.all[rng.below(4)],
+    })
+  }
+
+  Design { row_count, tomatoes, orders }
+}
+
+// Tries every pull from every position, with no estimates.
+pub fn fewest_pulls(start: Stall, max_pulls: Int = Int.max_value()) -> Int? {
+  columns = List.filled_by(start.pyramid.rows[0].size, column => column)
+  var stalls: List<Stall> = [start]
+  while not stalls.is_empty() {
+    if stalls.any(stall => stall.is_finished()) { return stalls[0].pulls.size }
+    if stalls[0].pulls.size == max_pulls { return none }
+    later = stalls.flat_map(stall => columns.filter_map(column => stall.after([column])))
+    stalls =
+      Map.of(later, stall => ((stall.pyramid.rows, stall.sold.size, stall.bag), stall)).values()
+  }
+
+  none
 }
 
 // Some have few weights, and so many ties, and some have no very ripe fruit.

@@ -1,12 +1,23 @@
 // A stall to clear, with the score to aim for.
+import ./made { Made }
 import ./stall { Stall }
 
 // Scores are saved under the id, so a puzzle that's changed needs a new one.
-pub data Puzzle { id: Text, title: Text, advice: Text, opening: Stall, solution: List<Int> }
+pub data Puzzle {
+  id: Text,
+  title: Text,
+  advice: Text,
+  opening: Stall,
+  solution: List<Int>,
+  made: Made? = none,
+}
   // Par can be made. This is checked for the numbered stalls as the page is built.
   where opening.pulls.is_empty() and opening.would_finish(solution)
 
 pub fn Puzzle.par(self) -> Size { @solution.size }
+
+// A made stall's par may be beatable. It earns stars all the same, but the page calls it a target.
+pub fn Puzzle.has_target(self) -> Bool { @made?.is_par == false }
 
 // This many pulls over par still earn two stars.
 pub const leeway = 2

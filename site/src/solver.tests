@@ -1,23 +1,8 @@
 import random
-import ./helpers { stall_after, stall_with_a_way }
+import ./helpers { fewest_pulls, stall_after, stall_with_a_way }
 import ./tomato { Ripeness }
 
 const no_limit = 1_000_000
-
-// Tries every pull from every position, with no estimates.
-fn fewest_pulls(start: Stall, max_pulls: Int = no_limit) -> Int? {
-  columns = List.filled_by(start.pyramid.rows[0].size, column => column)
-  var stalls: List<Stall> = [start]
-  while not stalls.is_empty() {
-    if stalls.any(stall => stall.is_finished()) { return stalls[0].pulls.size }
-    if stalls[0].pulls.size == max_pulls { return none }
-    later = stalls.flat_map(stall => columns.filter_map(column => stall.after([column])))
-    stalls =
-      Map.of(later, stall => ((stall.pyramid.rows, stall.sold.size, stall.bag), stall)).values()
-  }
-
-  none
-}
 
 // Few weights make for many ties, and for many orders that can be filled.
 fn amounts(edit rng: random.Rng, count: Size, heaviest: Int) -> Text {
