@@ -5,6 +5,7 @@ import time { Date }
 import ./attempt { Attempt }
 import ./daily
 import ./levels
+import ./made { Made }
 import ./puzzle { Puzzle }
 
 pub data Place { pulls: List<Int> = [], promised: List<List<Int>> = [] }
@@ -16,6 +17,8 @@ pub data Bookmark {
   pulls: List<Int> = [],
   promised: List<List<Int>> = [],
   others: Map<Text, Place> = Map(),
+  // If the last puzzle was a made stall, it's kept here whole, since it may not be in My stalls.
+  made: Made? = none,
 }
 
 Bookmark is Json
@@ -27,7 +30,7 @@ fn Bookmark.place_in(self, puzzle_id: Str) -> Place {
 
 pub fn Bookmark.mark(edit self, attempt: Attempt) {
   spec before = old self
-  claim @puzzle_id == attempt.puzzle.id
+  claim @puzzle_id == attempt.puzzle.id and @made == attempt.puzzle.made
 
   // Resuming it gives back the same position, and every promise.
   claim @resume(attempt.puzzle).stall.pulls == attempt.stall.pulls
@@ -45,12 +48,14 @@ pub fn Bookmark.mark(edit self, attempt: Attempt) {
   @others[@puzzle_id] = Place { pulls: @pulls, promised: @promised }
   @others.retain((id, place) => id != attempt.puzzle.id and place != Place {})
   @puzzle_id = attempt.puzzle.id
+  @made = attempt.puzzle.made
   @pulls = attempt.stall.pulls
   @promised = known + attempt.promised.filter(route => not known.has(route))
 }
 
 // A bookmark for a puzzle that this page doesn't have opens the first stall.
 pub fn Bookmark.puzzle(self) -> Puzzle {
+  if @made is some(made) { return made.puzzle() }
   if Date.parse(@puzzle_id) is some(date) { return daily.for_date(date) }
   levels.all.first_where(level => level.id == @puzzle_id) else levels.all[0]
 }

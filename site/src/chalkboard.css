@@ -13,7 +13,7 @@
 }
 
 h2, p, dl, dd, ol { margin: 0 }
-h2 { font: 700 1.5rem/1.2 var(--font-heading) }
+h2 { font: 700 1.5rem/1.2 var(--font-heading); overflow-wrap: anywhere }
 p { font-size: 0.95rem }
 dt, small { color: inherit; font-size: 0.78rem }
 

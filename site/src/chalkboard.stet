@@ -18,7 +18,12 @@ pub view Chalkboard() {
     <p>{game.puzzle.advice}</p>
     <dl>
       <div><dt>"Pulls"</dt><dd id="pulls">"{game.stall.pulls.size}"</dd></div>
-      <div><dt>"Par"</dt><dd id="par">"{game.puzzle.par()}"</dd></div>
+      <div>
+        <dt>
+          if game.puzzle.has_target() { "Target" } else { "Par" }
+        </dt>
+        <dd id="par">"{game.puzzle.par()}"</dd>
+      </div>
       if game.scores.best.get(game.puzzle.id) is some(best) {
         <div><dt>"Best"</dt><dd id="best">"{best}"</dd></div>
       }

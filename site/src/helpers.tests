@@ -2,7 +2,9 @@ import codec
 import random { Rng }
 import sha256
 import test_tabs { BrowserTab, css, open_blank_tab }
+import ./check { check }
 import ./design { Design }
+import ./made { Made, Title }
 import ./notation { read_pyramid, read_stall }
 import ./order { Order }
 import ./pile { Kind }
@@ -20,6 +22,11 @@ pub const little_one = "4r / 5o 3g / 2g 6v 1r"
 
 pub fn design_of(pyramid: Str, orders: Str) -> Design {
   Design.copy_of(stall_after(pyramid, orders, [])) else panic("that breaks a limit")
+}
+
+pub fn checked(title: Title, design: Design) -> Made {
+  :playable(made) = check(title, design) else panic("that doesn't pass Check")
+  made
 }
 
 // Check gives this a target of 17, though these 14 pulls finish it.

@@ -33,7 +33,10 @@ pub fn find(puzzle: Puzzle, stall: Stall, promised: [List<Int>]) -> Answer {
 }
 
 fn find_afresh(puzzle: Puzzle, stall: Stall) -> Answer {
-  if join(puzzle.solution, stall) is some(route) { return :shortest(route) }
+  if join(puzzle.solution, stall) is some(route) {
+    return if puzzle.has_target() { :found(route) } else { :shortest(route) }
+  }
+
   solver.solve(stall, search_width)
 }
 

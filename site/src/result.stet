@@ -6,6 +6,7 @@ import ./levels
 import ./portrait { Portrait }
 import ./puzzle { stars }
 import ./rating { Rating }
+import ./wording
 
 table praise(star_count: Int) -> Str {
   3    => "Perfetto!"
@@ -58,7 +59,7 @@ view Verdict() {
   <h2 id="praise">{praise(stars(pulls, par))}</h2>
   <div class="stars"><Rating stars={stars(pulls, par)}/></div>
   <p>
-    "You filled every bag in {pulls} pulls. "
-    if pulls <= par { "It can't be done in fewer." } else { "It can be done in {par}." }
+    "You filled every bag in {pulls.with_noun("pull", "pulls")}. "
+    {wording.standing(game.puzzle, pulls)}
   </p>
 }

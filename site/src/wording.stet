@@ -44,9 +44,26 @@ pub fn hint(puzzle: Puzzle, stall: Stall, answer: Answer) -> Text {
     :shortest(route) | :found(route) => {
       column = route[stall.pulls.size]
       tomato = stall.pyramid.at(0, column) else panic("a route only pulls what's there")
-      goal = if route.size <= puzzle.par() { "make par" } else { "finish in {route.size} pulls" }
+      goal = promise(puzzle, route.size)
       "Pull number {column + 1}, the {tomato.weight} oz {tomato.ripeness.label}. You can {goal}."
     }
+  }
+}
+
+fn promise(puzzle: Puzzle, pulls: Int) -> Text {
+  if pulls != puzzle.par() { return "finish in {pulls} pulls" }
+  if puzzle.has_target() { "meet the target" } else { "make par" }
+}
+
+// How a finished game compares with the par or the target.
+pub fn standing(puzzle: Puzzle, pulls: Int) -> Text {
+  par = puzzle.par()
+  if pulls > par { return "It can be done in {par}." }
+  if not puzzle.has_target() { return "It can't be done in fewer." }
+  if pulls < par {
+    "You beat the target of {par}!"
+  } else {
+    "You met the target. There may be a shorter way."
   }
 }
 

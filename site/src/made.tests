@@ -1,0 +1,71 @@
+import json
+import test_tabs { BrowserTab, css, wait }
+import ./bookmark { Bookmark }
+import ./helpers {
+  beatable, caption, checked, design_of, little_one, open_with_bookmark, pull, shortcut,
+}
+
+with test_tabs
+
+fn open_at(design: Design) -> BrowserTab {
+  tab = open_with_bookmark(json.encode(Bookmark {
+    puzzle_id: design.id(),
+    made: checked("Mine", design),
+  }))
+
+  tab.click("Sound")  // Without sound, the test needs no Chromium.
+  tab
+}
+
+fn speaks_of_par(tab: BrowserTab) -> Bool {
+  text = tab.screen().lower_ascii()
+  text.contains("par") or text.contains("can't be done in fewer")
+}
+
+test "a made stall has a preview, Undo and hints, and outlasts a reload" {
+  tab = open_at(design_of(little_one, "2g 6r"))
+  tab.hover(css("#pull-2"))
+  expect caption(tab) == "It isn't green, so it's for the sauce."
+  pull(tab, [1, 1, 2])
+  tab.reload()
+  tab.click("Undo")
+  tab.click("Hint")
+  expect caption(tab) == "Pull number 3, the 1 oz red. You can make par." and speaks_of_par(tab)
+  expect tab.texts(css("#title, dt, dd")) == ["Mine", "Pulls", "2", "Par", "3"]
+}
+
+test "a stall can be done in one pull" {
+  tab = open_at(design_of(little_one, "2g"))
+  pull(tab, [1])
+  wait(2s)
+  expect tab.is_visible("You filled every bag in 1 pull. It can't be done in fewer.")
+}
+
+test "the hints meet a target, which earns three stars and is never called par" {
+  set_time_limit(120s)
+  tab = open_at(beatable())
+  for _ in 0..17 {
+    tab.click("Hint")
+    expect caption(tab).ends_with("You can meet the target.") and not speaks_of_par(tab)
+    tab.click(css(".hinted"))
+  }
+
+  wait(2s)
+  expect tab.has_text(css(".result"), "in 17 pulls. You met the target.") and not speaks_of_par(tab)
+  expect tab.count(css(".result .earned")) == 3
+}
+
+test "a player who beats a target is told so, and the target stays" {
+  set_time_limit(120s)
+  tab = open_at(beatable())
+  pull(tab, shortcut[..13])
+  tab.click("Hint")
+  expect caption(tab).ends_with("You can finish in 14 pulls.")
+  pull(tab, shortcut[13..])
+  tab.reload()
+  wait(2s)
+  expect tab.is_visible("You filled every bag in 14 pulls. You beat the target of 17!")
+  expect tab.count(css(".result .earned")) == 3 and not speaks_of_par(tab)
+  tab.click("Play again")
+  expect tab.texts(css("dt, dd")) == ["Pulls", "0", "Target", "17", "Best", "14"]
+}
