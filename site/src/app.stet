@@ -6,13 +6,14 @@ import ./game
 import ./help { Help }
 import ./keys
 import ./line { Line }
+import ./maker { Maker }
 import ./picker { Picker }
 import ./result { ResultCard }
 import ./scene { Scene }
 import ./sound
 import ./town { Town }
 
-type Panel = picker | help
+type Panel = picker | help | maker
 
 view Page() {
   var panel: Panel? = none
@@ -46,7 +47,10 @@ view Page() {
     if game.stall.is_finished() {
       <ResultCard must_wait={@panel is not none} on.browse={@panel = :picker}/>
     }
-    if @panel == :picker { <Picker on.close={@panel = none}/> }
+    if @panel == :picker {
+      <Picker on.close={@panel = none} on.make={@panel = :maker}/>
+    }
+    if @panel == :maker { <Maker on.close={@panel = none}/> }
     if @panel == :help { <Help on.close={@panel = none}/> }
   </div>
 }

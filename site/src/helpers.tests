@@ -1,7 +1,7 @@
 import codec
 import random { Rng }
 import sha256
-import test_tabs { BrowserTab, css, open_blank_tab }
+import test_tabs { BrowserTab, css, open_blank_tab, role }
 import ./check { check }
 import ./design { Design }
 import ./made { Made, Title }
@@ -154,6 +154,37 @@ pub fn open_with_bookmark(text: Str) -> BrowserTab {
   tab.store(:local, "bookmark", text)
   tab.visit("/")
   tab
+}
+
+// Without sound, a test that pulls needs no Chromium.
+pub fn open_quietly(address: Str, browser: Str = "tab") -> BrowserTab {
+  tab = open_blank_tab(browser: browser)
+  tab.store(:local, "sound", "false")
+  tab.visit(address)
+  tab
+}
+
+pub fn open_maker(tab: BrowserTab) {
+  tab.click("Stalls")
+  tab.click("Make a stall")
+}
+
+// Fills in the maker, which has to be open.
+pub fn enter(tab: BrowserTab, title: Str, design: Design) {
+  tab.type("Title", title)
+  tab.click("{design.row_count} rows")
+  for id, tomato in design.tomatoes {
+    tab.click(css("#place-{id}"))
+    tab.click(role(:button, "{tomato.weight} oz"))
+    tab.click(role(:button, tomato.ripeness.label))
+  }
+
+  while tab.is_enabled("Remove order 1") { tab.click("Remove order 1") }
+  for i, order in design.orders {
+    if i > 0 { tab.click("Add an order") }
+    tab.type("Weight of order {i + 1}", "{order.weight} oz")
+    tab.type("Ripeness of order {i + 1}", order.ripeness.label)
+  }
 }
 
 // The page numbers the bottom row from 1.

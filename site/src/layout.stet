@@ -28,6 +28,10 @@ pub fn center(pyramid: Pyramid, row: Int, column: Int) -> Point {
 // sold keeps its place in the bag, and leaves with it.
 pub data Piece { tomato: Tomato, at: Point, diameter: F64, beat: Int = 0, is_sold: Bool = false }
 
+// A heavy tomato is a little larger, and each one turns as it moves sideways.
+pub fn Piece.scale(self) -> F64 { @diameter / 100.0 * (0.91 + F64(@tomato.weight) * 0.014) }
+pub fn Piece.tilt(self) -> F64 { (@at.x - width / 2.0) / 5.0 + F64(@tomato.id * 37 % 41 - 20) }
+
 // The pieces are always in the same order, so that the browser can slide each to its new place.
 pub fn pieces(stall: Stall) -> List<Piece> {
   in_pot = stall.sauce.map(tomato => Piece { tomato, at: pot, diameter: pulled_diameter })

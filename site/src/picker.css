@@ -24,11 +24,12 @@ h2 { margin: 0 }
 .tile:hover { border-color: var(--tomato) }
 .tile[aria-current] { border-color: var(--gold); background: #fff3cf }
 
-#daily {
+#daily, #make {
   display: flex;
   gap: 0.7rem;
   width: 100%;
   background: linear-gradient(100deg, #d3ecf2, #fff3cf);
 }
 
-#daily span { font: 700 1.1rem var(--font-heading) }
+#make { background: linear-gradient(100deg, #e6f1d8, #fff3cf) }
+#daily span, #make span { font: 700 1.1rem var(--font-heading) }

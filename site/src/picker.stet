@@ -12,7 +12,7 @@ import ./rating { Rating }
 
 fn today() -> time.Date { locale.local_date(Clock.now()) else time.date(Clock.now()) }
 
-pub view Picker(on.close) {
+pub view Picker(on.close, on.make) {
   var todays_id = daily.id_for(today())
   live earned = levels.all.sum(level => game.scores.stars_for(level))
 
@@ -38,6 +38,10 @@ pub view Picker(on.close) {
           "New today"
         }
       </small>
+    </button>
+    <button id="make" class="plain tile" on.click={on.make()}>
+      <Icon name={icons.hammer}/>
+      <span>"Make a stall"</span>
     </button>
     <div class="tiles">
       for i, level in levels.all key level.id {

@@ -74,18 +74,14 @@ view Bags() {
 view RollingFruit(piece: Piece) {
   tomato = piece.tomato
 
-  // A heavy tomato is a little larger, and each one turns as it moves sideways.
-  scale = piece.diameter / 100.0 * (0.91 + F64(tomato.weight) * 0.014)
-  tilt = (piece.at.x - layout.width / 2.0) / 5.0 + F64(tomato.id * 37 % 41 - 20)
-
   <g
     id="tomato-{tomato.id}"
     class="piece"
     style.translate="{piece.at.x}px {piece.at.y}px"
-    style.scale={scale}
+    style.scale={piece.scale()}
     style.--wait="{piece.beat * 90}ms"
   >
-    <Fruit ripeness={tomato.ripeness} weight={tomato.weight} tilt={tilt}/>
+    <Fruit ripeness={tomato.ripeness} weight={tomato.weight} tilt={piece.tilt()}/>
     if game.just_ripened.has(tomato.id) { <circle class="sparkle" key={tomato.ripeness} r="52"/> }
   </g>
 }

@@ -1,0 +1,118 @@
+import test_tabs { BrowserTab, css, open_blank_tab, open_tab, role }
+import ./helpers {
+  design_of, enter, little_one, open_maker, open_quietly, open_stall, pull, share_a_center,
+}
+
+with test_tabs
+
+// Reads the picture and the orders back, in the stalls' notation.
+fn shown(tab: BrowserTab) -> Text {
+  var words = List<Text>()
+  for id, weight in tab.texts(css(".picture text")) {
+    for ripeness in Ripeness.all {
+      if tab.count(css("#fruit-{id} .is-{ripeness.name}")) == 1 {
+        words.push("{weight}{ripeness.letter}")
+      }
+    }
+  }
+
+  words.push("for")
+  for n in 1..=tab.count(css(".request")) {
+    words.push(tab.value("Weight of order {n}") + tab.value("Ripeness of order {n}").first_bytes(1))
+  }
+
+  words.join(" ")
+}
+
+test "a stall can be made with the mouse, and outlasts a reload" {
+  set_time_limit(120s)
+  tab = open_tab("/")
+  open_maker(tab)
+  enter(tab, "Little one", design_of(little_one, "2g 6r 40v"))
+  tab.reload()
+  open_maker(tab)
+  expect shown(tab) == "4r 5o 3g 2g 6v 1r for 2g 6r 40v" and tab.value("Title") == "Little one"
+}
+
+test "the pyramid can be made with the keyboard" {
+  tab = open_tab("/")
+  open_maker(tab)
+  tab.press_in("3 rows", "enter")
+  for _ in 0..5 { tab.press("tab") }
+  for key in "up left 9 v down 8 right g down 7 right right down 0 r up 1 x ctrl+2".words() {
+    tab.press(key)
+  }
+
+  expect shown(tab) == "9v 8g 1g 6o 7v 4r for 7r 6o"
+}
+
+test "typing in the maker doesn't disturb the game" {
+  tab = open_quietly("/")
+  open_stall(tab, 8)
+  pull(tab, [1, 2])
+  open_maker(tab)
+  tab.type("Title", "hrz 123")
+  for target in [css("#place-0"), "Close"] {
+    for key in ["h", "r", "z", "1"] { tab.press_in(target, key) }
+  }
+
+  tab.reload()
+  expect tab.texts(css("#title, #pulls")) == ["Top shelf", "2"]
+  open_maker(tab)
+  expect tab.value("Title") == "hrz 123"
+}
+
+test "a copy is of the current stall's opening, and a row that's taken away comes back" {
+  tab = open_quietly("/")
+  open_stall(tab, 2)
+  pull(tab, [3])
+  open_maker(tab)
+  tab.click("Copy the current stall")
+  tab.click(css("#place-9"))
+  tab.click("3 rows")
+  expect shown(tab) == "3o 2g 9r 4o 7g 5o for 8g 9r" and tab.is_visible("Row 1, tomato 1")
+  tab.click("4 rows")
+  expect shown(tab) == "3o 2g 9r 4o 7g 5o 6g 2o 1g 8o for 8g 9r"
+}
+
+test "there are from one to five orders" {
+  tab = open_tab("/")
+  open_maker(tab)
+  tab.click("Remove order 1")
+  expect tab.is_disabled("Remove order 1")
+  while tab.is_visible("Add an order") { tab.click("Add an order") }
+  expect shown(tab).ends_with("for 6o 5r 5r 5r 5r")
+}
+
+test "each tab keeps its own draft, and a new tab takes up the latest" {
+  tabs = [open_tab("/"), open_tab("/")]
+  for tab in tabs { open_maker(tab) }
+  tabs[0].type("Title", "First")
+  expect tabs[1].value("Title") == ""
+  tabs[1].type("Title", "Second")
+  tabs[0].reload()
+  for (tab, title) in [(tabs[0], "First"), (open_tab("/"), "Second")] {
+    open_maker(tab)
+    expect tab.value("Title") == title
+  }
+}
+
+test "a finger can make the tallest pyramid, on the smallest phone" {
+  set_time_limit(120s)
+  (width, height) = each((320, 568), (568, 320))
+  tab = open_blank_tab()
+  tab.add_touch_screen()
+  tab.set_reduced_motion(true)
+  tab.resize(width, height)
+  tab.visit("/")
+  open_maker(tab)
+  for target in ["7 rows", css("#place-27"), role(:button, "3 oz"), role(:button, "very ripe")] {
+    tab.tap(target)
+  }
+
+  expect tab.is_visible("Row 7, tomato 7: 3 oz very ripe")
+  expect share_a_center(tab, "#place-27", "#fruit-27 .skin")
+  expect tab.bounding_boxes(css(".maker button"))
+    .all(box => box.width >= 24.0 and box.height >= 24.0)
+  expect not tab.overflows_horizontally(css(".maker, .maker button"))
+}
