@@ -1,9 +1,11 @@
 import codec
+import json
 import random { Rng }
 import sha256
-import test_tabs { BrowserTab, css, open_blank_tab, role }
+import test_tabs { BrowserTab, css, open_blank_tab, role, wait }
 import ./check { check }
 import ./design { Design }
+import ./draft { starter }
 import ./made { Made, Title }
 import ./notation { read_pyramid, read_stall }
 import ./order { Order }
@@ -167,6 +169,23 @@ pub fn open_quietly(address: Str, browser: Str = "tab") -> BrowserTab {
 pub fn open_maker(tab: BrowserTab) {
   tab.click("Stalls")
   tab.click("Make a stall")
+}
+
+// Opens a new tab at the maker, with this draft in it.
+pub fn open_draft(title: Str, design: Design, browser: Str = "tab") -> BrowserTab {
+  var draft = starter
+  draft.apply(:start_from(title, design))
+  tab = open_quietly("/", browser: browser)
+  tab.store(:local, "draft", json.encode(draft))
+  open_maker(tab)
+  tab
+}
+
+// Returns the answer.
+pub fn run_check(tab: BrowserTab) -> Text {
+  tab.click("Check")
+  wait(1s)
+  tab.texts(css("#answer")).join("")
 }
 
 // Fills in the maker, which has to be open.

@@ -1,6 +1,7 @@
 // The dialog in which to make a stall.
 import icons { Icon }
 import widgets/dialog
+import ./check_board { CheckBoard }
 import ./design { Design, least_rows, most_orders, most_ounces, most_rows }
 import ./fruit { Swatch }
 import ./game
@@ -33,6 +34,7 @@ pub view Maker(on.close) {
       <div class="rack"><RowButtons/><Stacker/></div>
       <TomatoControls/>
       <OrderFields/>
+      <CheckBoard key={workshop.design.id()} design={workshop.design}/>
     </div>
   </dialog.Dialog>
 }

@@ -1,4 +1,5 @@
 // What the page says about the game.
+import ./check { Verdict }
 import ./customer { Customer }
 import ./forecast
 import ./puzzle { Puzzle }
@@ -64,6 +65,17 @@ pub fn standing(puzzle: Puzzle, pulls: Int) -> Text {
     "You beat the target of {par}!"
   } else {
     "You met the target. There may be a shorter way."
+  }
+}
+
+// A headline, and a sentence to go under it.
+pub fn verdict(answer: Verdict) -> (Text, Text) {
+  match answer {
+    :playable(made) if made.is_par => ("Par {made.solution.size}.", "No shorter way exists.")
+    :playable(made) =>
+      ("Target {made.solution.size}.", "A way was found, but there may be a shorter one.")
+    :impossible => ("It can't be finished.", "No way of pulling fills every order.")
+    :unknown => ("Check couldn't tell.", "Try a simpler stall, with fewer rows or orders.")
   }
 }
 
