@@ -1,15 +1,27 @@
-// The maker's chalkboard, which checks the draft.
+// The maker's chalkboard, which checks the draft and then offers to save it.
 import icons { Icon }
 import worker
+import widgets/toasts
 import ./check { Verdict, check }
 import ./design { Design }
+import ./game
+import ./made { Made, Title }
+import ./my_stalls
 import ./wording
 
 type Progress = unchecked | checking | unavailable | answered(Verdict)
 
 // Give it a key for each design, so that a change withdraws the answer and stops any check.
-pub view CheckBoard(design: Design) {
+pub view CheckBoard(title: Str, design: Design, on.play) {
   var progress = Progress.unchecked
+
+  // The stall that Save was last pressed for, and whether there was room for it.
+  var last_save: (Made, Bool)? = none
+  live ready = if @progress is :answered(:playable(made)) and Title.of(title) is some(valid) {
+    some(Made { ..made, title: valid })
+  } else {
+    none
+  }
 
   task run_check {
     run while @progress == :checking
@@ -17,6 +29,24 @@ pub view CheckBoard(design: Design) {
     asked = copy design
     verdict = await worker.run(() => check("", asked))
     @progress = if verdict is some(it) { :answered(it) } else { :unavailable }
+  }
+
+  action save() {
+    skip if running
+
+    made = @ready else return
+    @last_save = (made, await my_stalls.add(made, :maker))
+  }
+
+  action save_and_play() {
+    skip if running
+
+    made = @ready else return
+    game.open(made.puzzle())
+    on.play()
+    if not await my_stalls.add(made, :maker) {
+      toasts.show(wording.list_is_full, kind: :warning, duration: 10s)
+    }
   }
 
   <section aria-label="Checking" tabindex="-1">
@@ -39,6 +69,23 @@ pub view CheckBoard(design: Design) {
     </div>
     <div class="actions">
       <button on.click={@progress = :checking}><Icon name={icons.scale}/>"Check"</button>
+      <button disabled={@ready is none} on.click={save()}><Icon name={icons.save}/>"Save"</button>
+      <button disabled={@ready is none} on.click={save_and_play()}>
+        <Icon name={icons.play}/>"Save and play"
+      </button>
     </div>
+    <p id="saving" role="status">
+      if Title.of(title) is none {
+        "The title is too long."
+      } else if @last_save is some((made, had_room)) and made == @ready {
+        if not had_room {
+          {wording.list_is_full}
+        } else if my_stalls.is_stored {
+          "Saved in My stalls."
+        } else if my_stalls.has_failed {
+          "This browser couldn't save the stall."
+        }
+      }
+    </p>
   </section>
 }

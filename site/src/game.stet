@@ -3,6 +3,7 @@ import storage
 import ./attempt { Attempt }
 import ./bookmark { Bookmark }
 import ./forecast
+import ./my_stalls
 import ./puzzle { Puzzle }
 import ./scores { Scores }
 import ./solver { Answer }
@@ -38,6 +39,16 @@ fn take_up(saved: Bookmark) -> Attempt { saved.resume(saved.puzzle()) }
 
 // Another tab may move on before this one has made a pull.
 task keep_the_first_game { save_in_tab(@attempt) }
+
+// Any tab may rename the made stall that this one is playing.
+task follow_renaming {
+  restart on my_stalls.find(@puzzle.id)
+
+  listed = my_stalls.find(@puzzle.id) else return
+  if @puzzle.made == listed { return }
+  @attempt = Attempt.resume(listed.puzzle(), @stall.pulls, @attempt.promised)
+  save_in_tab(@attempt)
+}
 
 pub fn show_hint() {
   if @stall.is_finished() { return }

@@ -4,6 +4,7 @@ import random { Rng }
 import sha256
 import test_tabs { BrowserTab, css, open_blank_tab, role, wait }
 import ./check { check }
+import ./collection { Entry }
 import ./design { Design }
 import ./draft { starter }
 import ./made { Made, Title }
@@ -186,6 +187,38 @@ pub fn run_check(tab: BrowserTab) -> Text {
   tab.click("Check")
   wait(1s)
   tab.texts(css("#answer")).join("")
+}
+
+pub fn save_draft(tab: BrowserTab) {
+  _ = run_check(tab)
+  tab.click("Save")
+  expect tab.is_visible("Saved in My stalls.")
+  tab.click("Close")
+}
+
+// The title and the stars of each tile under My stalls.
+pub fn tiles(tab: BrowserTab) -> List<(Text, Int)> {
+  tab.click("Stalls")
+  var found = List<(Text, Int)>()
+  for i, title in tab.texts(css(".mine .name")) {
+    found.push((title, tab.count(css(".mine article:nth-child({i + 1}) .earned"))))
+  }
+
+  tab.click("Close")
+  found
+}
+
+pub fn choose_tile(tab: BrowserTab, title: Str) {
+  tab.click("Stalls")
+  tab.click(css(".mine .tile", text: title))
+}
+
+pub fn fill_the_list(tab: BrowserTab, count: Int) {
+  for number in 0..count {
+    design = design_of("{1 + number / 9}r / {1 + number % 9}r 1r / 1r 1r 1r", "1r")
+    entry = Entry { number, made: checked("Filler {number}", design) }
+    tab.store_file("stalls/{design.id()}", json.encode(entry).bytes)
+  }
 }
 
 // Fills in the maker, which has to be open.

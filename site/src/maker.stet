@@ -34,7 +34,12 @@ pub view Maker(on.close) {
       <div class="rack"><RowButtons/><Stacker/></div>
       <TomatoControls/>
       <OrderFields/>
-      <CheckBoard key={workshop.design.id()} design={workshop.design}/>
+      <CheckBoard
+        key={workshop.design.id()}
+        title={workshop.draft.title}
+        design={workshop.design}
+        on.play={on.close()}
+      />
     </div>
   </dialog.Dialog>
 }

@@ -33,3 +33,9 @@ h2 { margin: 0 }
 
 #make { background: linear-gradient(100deg, #e6f1d8, #fff3cf) }
 #daily span, #make span { font: 700 1.1rem var(--font-heading) }
+
+.mine { display: grid; gap: 0.6rem; outline: none }
+.mine p { margin: 0 }
+h3 { margin: 0; font: 700 1.2rem var(--font-heading) }
+article { display: grid; grid-template: 1fr / minmax(0, 1fr) }
+.name { overflow: clip; overflow-wrap: anywhere; text-align: center }

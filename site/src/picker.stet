@@ -3,10 +3,13 @@ import icons { Icon }
 import locale
 import time
 import widgets/dialog
+import ./collection
 import ./daily
 import ./diagram { Diagram }
 import ./game
 import ./levels
+import ./made { Made }
+import ./my_stalls
 import ./puzzle { Puzzle }
 import ./rating { Rating }
 
@@ -45,17 +48,46 @@ pub view Picker(on.close, on.make) {
     </button>
     <div class="tiles">
       for i, level in levels.all key level.id {
-        <button
+        <Tile
           id="stall-{i + 1}"
-          class="plain tile"
-          aria-current={if level.id == game.puzzle.id { "true" }}
+          puzzle={level}
+          name="{i + 1}. {level.title}"
           on.click={choose(level)}
-        >
-          <Diagram class="thumbnail" pyramid={level.opening.pyramid}/>
-          <span>"{i + 1}. {level.title}"</span>
-          <Rating stars={game.scores.stars_for(level)}/>
-        </button>
+        />
       }
     </div>
+    <section class="mine" aria-labelledby="my-stalls" tabindex="-1">
+      <div class="row">
+        <h3 id="my-stalls">"My stalls"</h3>
+        <span id="listed" class="muted">
+          "{my_stalls.all.size} of {collection.capacity}"
+          if my_stalls.all.size >= collection.capacity { ". The list is full." }
+        </span>
+      </div>
+      if my_stalls.all.is_empty() {
+        <p class="muted">"Stalls that you make, or that friends send you, are kept here."</p>
+      }
+      <div class="tiles">
+        for made in my_stalls.all key made.design.id() {
+          <MadeTile made={made} on.choose={choose(value)}/>
+        }
+      </div>
+    </section>
   </dialog.Dialog>
+}
+
+view Tile(puzzle: Puzzle, name: Str, ...button) {
+  <button class="plain tile" aria-current={if puzzle.id == game.puzzle.id { "true" }} ...>
+    <Diagram class="thumbnail" pyramid={puzzle.opening.pyramid}/>
+    <span class="name">{name}</span>
+    <Rating stars={game.scores.stars_for(puzzle)}/>
+  </button>
+}
+
+view MadeTile(made: Made, on.choose: Puzzle) {
+  live puzzle = made.puzzle()
+
+  <article>
+    <Tile puzzle={@puzzle} name={@puzzle.title} on.click={on.choose(@puzzle)}/>
+  </article>
 }

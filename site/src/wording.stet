@@ -7,6 +7,8 @@ import ./pyramid { Row }
 import ./solver { Answer }
 import ./stall { Stall }
 
+pub const list_is_full = "My stalls is full, so this stall isn't listed. Remove one to make room."
+
 pub fn shortage(puzzle: Puzzle, position: Int) -> Text {
   "What's left can't fill {Customer.in_line(puzzle, position).called}'s order. Undo, or restart."
 }

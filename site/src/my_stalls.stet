@@ -1,0 +1,20 @@
+// The made stalls that this browser has listed.
+import storage
+import ./collection { Entry, Source }
+import ./made { Made }
+
+// Each stall is a record of its own, so two tabs that save at once can't lose each other's.
+live records = storage.records<Entry>("stalls")
+pub live all = @records.all.values().sorted_by(entry => entry.number).map(entry => entry.made)
+pub live is_stored = @records.is_saved
+pub live has_failed = @records.has_failed
+
+pub fn find(id: Str) -> Made? { @records.all.get(id)?.made }
+
+// Returns false if there's no room.
+pub fn add(made: Made, source: Source) -> Bool {
+  await until not @records.is_loading
+  entry = collection.entry_for(@records.all, made, source) else return false
+  @records.set(made.design.id(), entry)
+  true
+}
