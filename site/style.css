@@ -26,6 +26,7 @@ dialog {
 }
 
 dialog h2 { font: 700 1.4rem/1.2 var(--font-heading) }
+dialog.confirm { overflow-wrap: anywhere }
 
 @media (prefers-reduced-motion: reduce) {
   * { animation: none !important; transition: none !important }

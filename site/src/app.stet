@@ -1,4 +1,5 @@
 import icons { Icon }
+import widgets/dialog
 import widgets/toasts
 import ./caption { Caption }
 import ./chalkboard { Chalkboard }
@@ -7,11 +8,15 @@ import ./help { Help }
 import ./keys
 import ./line { Line }
 import ./maker { Maker }
+import ./my_stalls
 import ./picker { Picker }
 import ./result { ResultCard }
 import ./scene { Scene }
 import ./sound
 import ./town { Town }
+
+// Removing a stall asks first.
+claim before my_stalls.remove(_) { dialog.confirm returned true }
 
 type Panel = picker | help | maker
 
@@ -44,6 +49,7 @@ view Page() {
       <div class="board"><Chalkboard/></div>
     </main>
     <toasts.ToastList/>
+    <dialog.ConfirmDialog/>
     if game.stall.is_finished() {
       <ResultCard must_wait={@panel is not none} on.browse={@panel = :picker}/>
     }

@@ -1,5 +1,6 @@
 // The made stalls that this browser has listed.
 import storage
+import widgets/dialog
 import ./collection { Entry, Source }
 import ./made { Made }
 
@@ -18,3 +19,20 @@ pub fn add(made: Made, source: Source) -> Bool {
   @records.set(made.design.id(), entry)
   true
 }
+
+// Its score and its game are kept elsewhere, and so are there if it returns.
+pub action ask_to_remove(made: Made) {
+  skip if running
+
+  if await dialog.confirm(
+    "Remove “{made.name()}”?",
+    detail: "Its best score is kept, in case it comes back.",
+    accept: "Remove",
+    decline: "Keep it",
+    is_destructive: true,
+  ) {
+    remove(made.design.id())
+  }
+}
+
+pub fn remove(id: Str) { @records.remove(id) }

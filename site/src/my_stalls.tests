@@ -125,3 +125,21 @@ test "a stall that the browser wouldn't keep isn't called saved" {
     expect tab.texts(css("#saving")) == [message]
   }
 }
+
+test "removing a stall asks first, and keeps its score and the game under way" {
+  set_time_limit(120s)
+  save_draft(open_draft("Other", design_of(little_one, "1r")))
+  tab = open_draft("Little one", design_of(little_one, "2g 6r"))
+  _ = run_check(tab)
+  tab.click("Save and play")
+  pull(tab, [1, 1, 3])
+  tab.click("Undo")
+  for target in ["Stalls", "Remove Little one", "Keep it", "Close"] { tab.click(target) }
+  expect tiles(tab) == [("Other", 0), ("Little one", 3)]
+  for target in ["Stalls", "Remove Little one", "Remove", "Close"] { tab.click(target) }
+  tab.reload()
+  expect tiles(tab) == [("Other", 0)] and tab.texts(css("#title, #pulls")) == ["Little one", "2"]
+  open_maker(tab)
+  save_draft(tab)
+  expect tiles(tab) == [("Other", 0), ("Little one", 3)]
+}

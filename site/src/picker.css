@@ -39,3 +39,4 @@ h2 { margin: 0 }
 h3 { margin: 0; font: 700 1.2rem var(--font-heading) }
 article { display: grid; grid-template: 1fr / minmax(0, 1fr) }
 .name { overflow: clip; overflow-wrap: anywhere; text-align: center }
+.options { display: flex; justify-content: center }

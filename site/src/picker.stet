@@ -89,5 +89,15 @@ view MadeTile(made: Made, on.choose: Puzzle) {
 
   <article>
     <Tile puzzle={@puzzle} name={@puzzle.title} on.click={on.choose(@puzzle)}/>
+    <div class="options">
+      <button
+        class="ghost small icon"
+        aria-label="Remove {@puzzle.title}"
+        title="Remove"
+        on.click={my_stalls.ask_to_remove(made)}
+      >
+        <Icon name={icons.trash_2}/>
+      </button>
+    </div>
   </article>
 }
