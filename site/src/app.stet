@@ -1,6 +1,7 @@
 import icons { Icon }
 import widgets/dialog
 import widgets/toasts
+import ./arrival { Arrival }
 import ./caption { Caption }
 import ./chalkboard { Chalkboard }
 import ./game
@@ -22,6 +23,13 @@ type Panel = picker | help | maker
 
 view Page() {
   var panel: Panel? = none
+  live is_covered = @panel is not none or arrival.is_showing
+
+  task make_way_for_a_link {
+    run while arrival.is_showing
+
+    @panel = none
+  }
 
   <div class="market light" on.keydown={keys.press(event)}>
     <Town class="town"/>
@@ -51,12 +59,13 @@ view Page() {
     <toasts.ToastList/>
     <dialog.ConfirmDialog/>
     if game.stall.is_finished() {
-      <ResultCard must_wait={@panel is not none} on.browse={@panel = :picker}/>
+      <ResultCard must_wait={@is_covered} on.browse={@panel = :picker}/>
     }
     if @panel == :picker {
       <Picker on.close={@panel = none} on.make={@panel = :maker}/>
     }
     if @panel == :maker { <Maker on.close={@panel = none}/> }
     if @panel == :help { <Help on.close={@panel = none}/> }
+    if arrival.is_showing { <Arrival/> }
   </div>
 }

@@ -1,7 +1,6 @@
 // The maker's chalkboard, which checks the draft and then offers to save it.
 import icons { Icon }
 import worker
-import widgets/toasts
 import ./check { Verdict, check }
 import ./design { Design }
 import ./game
@@ -38,15 +37,9 @@ pub view CheckBoard(title: Str, design: Design, on.play) {
     @last_save = (made, await my_stalls.add(made, :maker))
   }
 
-  action save_and_play() {
-    skip if running
-
-    made = @ready else return
-    game.open(made.puzzle())
+  fn save_and_play() {
+    game.list_and_open(@ready else return, :maker)
     on.play()
-    if not await my_stalls.add(made, :maker) {
-      toasts.show(wording.list_is_full, kind: :warning, duration: 10s)
-    }
   }
 
   <section aria-label="Checking" tabindex="-1">

@@ -1,14 +1,18 @@
 // The game that's being played.
 import storage
+import widgets/toasts
 import ./attempt { Attempt }
 import ./bookmark { Bookmark }
+import ./collection { Source }
 import ./forecast
+import ./made { Made }
 import ./my_stalls
 import ./puzzle { Puzzle }
 import ./scores { Scores }
 import ./solver { Answer }
 import ./sound
 import ./stall { Stall }
+import ./wording
 
 live saved_scores = storage.slot("scores", Scores {})
 pub live scores = @saved_scores.value
@@ -44,9 +48,12 @@ task keep_the_first_game { save_in_tab(@attempt) }
 task follow_renaming {
   restart on my_stalls.find(@puzzle.id)
 
-  listed = my_stalls.find(@puzzle.id) else return
-  if @puzzle.made == listed { return }
-  @attempt = Attempt.resume(listed.puzzle(), @stall.pulls, @attempt.promised)
+  if my_stalls.find(@puzzle.id) is some(listed) { rename_to(listed.puzzle()) }
+}
+
+fn rename_to(renamed: Puzzle) {
+  if renamed == @puzzle { return }
+  @attempt = Attempt.resume(renamed, @stall.pulls, @attempt.promised)
   save_in_tab(@attempt)
 }
 
@@ -86,10 +93,20 @@ fn record_score(puzzle_id: Str, finished: Stall) {
 
 // Choosing a puzzle that's under way carries on with it, and one that's finished starts over.
 pub fn open(chosen: Puzzle) {
-  if chosen.id == @puzzle.id and not @stall.is_finished() { return }
+  if chosen.id == @puzzle.id and not @stall.is_finished() { return rename_to(chosen) }
   @bookmark.read_again()  // A tab that was frozen has missed what the others saved.
   @attempt = @bookmark.value.resume(chosen)
   rewind_to(if @stall.is_finished() { 0 } else { @stall.pulls.size })
+}
+
+// The stall is played even if there's no room to list it.
+pub action list_and_open(made: Made, source: Source) {
+  overlap if running
+
+  open(made.puzzle())
+  if not await my_stalls.add(made, source) {
+    toasts.show(wording.list_is_full, kind: :warning, duration: 10s)
+  }
 }
 
 pub fn undo() {

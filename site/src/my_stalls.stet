@@ -7,6 +7,7 @@ import ./made { Made }
 // Each stall is a record of its own, so two tabs that save at once can't lose each other's.
 live records = storage.records<Entry>("stalls")
 pub live all = @records.all.values().sorted_by(entry => entry.number).map(entry => entry.made)
+pub live is_loaded = not @records.is_loading
 pub live is_stored = @records.is_saved
 pub live has_failed = @records.has_failed
 
@@ -14,7 +15,7 @@ pub fn find(id: Str) -> Made? { @records.all.get(id)?.made }
 
 // Returns false if there's no room.
 pub fn add(made: Made, source: Source) -> Bool {
-  await until not @records.is_loading
+  await until @is_loaded
   entry = collection.entry_for(@records.all, made, source) else return false
   @records.set(made.design.id(), entry)
   true
