@@ -1,4 +1,4 @@
-// The maker's chalkboard, which checks the draft and then offers to save it.
+// The maker's chalkboard, which checks the draft and then offers to save, play or share it.
 import icons { Icon }
 import worker
 import ./check { Verdict, check }
@@ -6,6 +6,7 @@ import ./design { Design }
 import ./game
 import ./made { Made, Title }
 import ./my_stalls
+import ./share { Share }
 import ./wording
 
 type Progress = unchecked | checking | unavailable | answered(Verdict)
@@ -13,6 +14,7 @@ type Progress = unchecked | checking | unavailable | answered(Verdict)
 // Give it a key for each design, so that a change withdraws the answer and stops any check.
 pub view CheckBoard(title: Str, design: Design, on.play) {
   var progress = Progress.unchecked
+  var is_sharing = false
 
   // The stall that Save was last pressed for, and whether there was room for it.
   var last_save: (Made, Bool)? = none
@@ -66,6 +68,9 @@ pub view CheckBoard(title: Str, design: Design, on.play) {
       <button disabled={@ready is none} on.click={save_and_play()}>
         <Icon name={icons.play}/>"Save and play"
       </button>
+      <button disabled={@ready is none} on.click={@is_sharing = true}>
+        <Icon name={icons.share_2}/>"Share"
+      </button>
     </div>
     <p id="saving" role="status">
       if Title.of(title) is none {
@@ -81,4 +86,5 @@ pub view CheckBoard(title: Str, design: Design, on.play) {
       }
     </p>
   </section>
+  if @is_sharing and @ready is some(made) { <Share made={made} on.close={@is_sharing = false}/> }
 }

@@ -12,6 +12,7 @@ import ./made { Made }
 import ./my_stalls
 import ./puzzle { Puzzle }
 import ./rating { Rating }
+import ./share { Share }
 
 fn today() -> time.Date { locale.local_date(Clock.now()) else time.date(Clock.now()) }
 
@@ -85,11 +86,15 @@ view Tile(puzzle: Puzzle, name: Str, ...button) {
 }
 
 view MadeTile(made: Made, on.choose: Puzzle) {
+  var is_sharing = false
   live puzzle = made.puzzle()
 
   <article>
     <Tile puzzle={@puzzle} name={@puzzle.title} on.click={on.choose(@puzzle)}/>
     <div class="options">
+      <button class="ghost small" aria-label="Share {@puzzle.title}" on.click={@is_sharing = true}>
+        <Icon name={icons.share_2}/>"Share"
+      </button>
       <button
         class="ghost small icon"
         aria-label="Remove {@puzzle.title}"
@@ -99,5 +104,6 @@ view MadeTile(made: Made, on.choose: Puzzle) {
         <Icon name={icons.trash_2}/>
       </button>
     </div>
+    if @is_sharing { <Share made={made} on.close={@is_sharing = false}/> }
   </article>
 }
