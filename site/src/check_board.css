@@ -22,8 +22,6 @@ button {
 }
 
 button:enabled:hover { background: rgb(255 255 255 / 0.18) }
-#saving { color: var(--gold); text-align: center }
-#saving:empty { margin-top: -0.5rem }
 .actions { display: flex; gap: 0.3rem }
 
 .actions button {

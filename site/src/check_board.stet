@@ -11,6 +11,13 @@ import ./wording
 
 type Progress = unchecked | checking | unavailable | answered(Verdict)
 
+table save_report(had_room: Bool, is_stored: Bool, has_failed: Bool) -> Str {
+  false | _    | _    => wording.list_is_full
+  _     | true | _    => "Saved in My stalls."
+  _     | _    | true => "This browser couldn't save the stall."
+  _     | _    | _    => "Saving…"
+}
+
 // Give it a key for each design, so that a change withdraws the answer and stops any check.
 pub view CheckBoard(title: Str, design: Design, on.play) {
   var progress = Progress.unchecked
@@ -20,6 +27,14 @@ pub view CheckBoard(title: Str, design: Design, on.play) {
   var last_save: (Made, Bool)? = none
   live ready = if @progress is :answered(:playable(made)) and Title.of(title) is some(valid) {
     some(Made { ..made, title: valid })
+  } else {
+    none
+  }
+
+  live news: Str? = if @ready is none and @progress is :answered(:playable(_)) {
+    "Shorten the title to save, play or share it."
+  } else if @last_save is some((made, had_room)) and made == @ready {
+    save_report(had_room, my_stalls.is_stored, my_stalls.has_failed)
   } else {
     none
   }
@@ -54,7 +69,7 @@ pub view CheckBoard(title: Str, design: Design, on.play) {
           :unavailable => "The check couldn't be loaded. Try again when you're online."
           :answered(verdict) => {
             (headline, detail) = wording.verdict(verdict)
-            <b>{headline}</b> " {detail}"
+            <b>{headline}</b> " " <span id="detail">{@news else detail}</span>
           }
         }
       </p>
@@ -72,19 +87,6 @@ pub view CheckBoard(title: Str, design: Design, on.play) {
         <Icon name={icons.share_2}/>"Share"
       </button>
     </div>
-    <p id="saving" role="status">
-      if Title.of(title) is none {
-        "The title is too long."
-      } else if @last_save is some((made, had_room)) and made == @ready {
-        if not had_room {
-          {wording.list_is_full}
-        } else if my_stalls.is_stored {
-          "Saved in My stalls."
-        } else if my_stalls.has_failed {
-          "This browser couldn't save the stall."
-        }
-      }
-    </p>
   </section>
   if @is_sharing and @ready is some(made) { <Share made={made} on.close={@is_sharing = false}/> }
 }

@@ -105,6 +105,8 @@ test "the list holds 50, and then says that it's full, drops nothing and can sti
   tab.click("Save")
   other = open_draft("One too many", design_of(little_one, "1r"))
   _ = run_check(other)
+  other.click("Save")
+  expect other.has_text(css("#detail"), "My stalls is full")
   other.click("Save and play")
   expect other.has_text(css(".toast"), "My stalls is full")
   expect other.texts(css("#title")) == ["One too many"]
@@ -122,7 +124,7 @@ test "a stall that the browser wouldn't keep isn't called saved" {
   ] {
     tab.set_storage_full(is_full)
     tab.click("Save")
-    expect tab.texts(css("#saving")) == [message]
+    expect tab.texts(css("#detail")) == [message]
   }
 }
 
