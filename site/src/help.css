@@ -1,5 +1,6 @@
 .help { width: 40rem }
 h2, figure { margin: 0 }
+h3 { font: 700 1.2rem var(--font-heading) }
 .diagram { width: 100% }
 
 .examples {

@@ -1,6 +1,7 @@
 // The dialog that explains the game.
 import widgets/dialog
 import widgets/shortcuts
+import ./collection
 import ./diagram { Diagram }
 import ./keys
 import ./notation { read_pyramid }
@@ -32,6 +33,21 @@ pub view Help(on.close) {
       "On a keyboard, the number keys pull."
     </p>
     <shortcuts.Sheet commands={keys.tools}/>
+    <h3>"Make your own"</h3>
+    <p>
+      "Under Stalls, choose “Make a stall”. Choose each tomato in the picture, set its weight and "
+      "ripeness, and write the orders. Or start from a copy of the stall that you're playing."
+    </p>
+    <p>
+      "Then press Check. If it finds a way but can't rule out a shorter one, it sets a target, "
+      "which earns the same stars and might be beaten. A stall for which it finds no way can't be "
+      "saved, played or shared."
+    </p>
+    <p>
+      "“My stalls” holds up to {collection.capacity}, and their stars don't count toward the market's. "
+      "One that you remove keeps its best score. Share gives a link, which plays your stall in a "
+      "friend's browser and adds it to their list."
+    </p>
   </dialog.Dialog>
 }
 
