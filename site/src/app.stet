@@ -9,15 +9,11 @@ import ./help { Help }
 import ./keys
 import ./line { Line }
 import ./maker { Maker }
-import ./my_stalls
 import ./picker { Picker }
 import ./result { ResultCard }
 import ./scene { Scene }
 import ./sound
 import ./town { Town }
-
-// Removing a stall asks first.
-claim before my_stalls.remove(_) { dialog.confirm returned true }
 
 type Panel = picker | help | maker
 

@@ -4,6 +4,7 @@ import json { Json }
 import time { Date }
 import ./attempt { Attempt }
 import ./daily
+import ./design { Design }
 import ./levels
 import ./made { Made }
 import ./puzzle { Puzzle }
@@ -63,4 +64,10 @@ pub fn Bookmark.puzzle(self) -> Puzzle {
 pub fn Bookmark.resume(self, puzzle: Puzzle) -> Attempt {
   place = @place_in(puzzle.id)
   Attempt.resume(puzzle, place.pulls, place.promised)
+}
+
+// A made stall shares no game or score with a numbered or a daily one.
+pub proof fn made_stalls_stand_apart(design: Design, date: Date) {
+  claim design.id() != daily.id_for(date)
+  claim every level in levels.all { design.id() != level.id }
 }

@@ -7,12 +7,10 @@ import ./stall { Stall }
 
 pub type Verdict = playable(Made) | impossible | unknown
 
-const longest_list = 1 << 56
-
 // The search is bounded by its work and not by a clock, so that every device gives the same answer.
 // Links are checked as they're opened, so a narrower search would break some that have been sent.
 table search_width(row_count: RowCount) -> Size {
-  3..=4 => longest_list
+  3..=4 => solver.full_width
   5     => 2000
   6     => 1000
   else  => 500
@@ -28,6 +26,11 @@ pub fn check(title: Title, design: Design) -> Verdict {
     every columns: List<Int> { not design.opening().position().is_finished_by(columns) }
   }
 
+  // Up to four rows, the answer is certain.
+  claim if design.row_count <= 4 {
+    result == :impossible or (result is :playable(made) and made.is_par)
+  }
+
   match search(design.opening(), search_width(design.row_count)) {
     :shortest(solution) => :playable(Made { title, design, solution, is_par: true })
     :found(solution) => :playable(Made { title, design, solution, is_par: false })
@@ -37,7 +40,7 @@ pub fn check(title: Title, design: Design) -> Verdict {
 }
 
 // It can be finished in the pulls that it shows, and if it calls them par they can't be beaten.
-pub spec fn keeps_its_word(puzzle: Puzzle) -> Bool {
+spec fn keeps_its_word(puzzle: Puzzle) -> Bool {
   start = puzzle.opening.position()
   start.is_finished_by(puzzle.solution)
     and (puzzle.has_target() or every columns: List<Int> {

@@ -2,7 +2,7 @@
 import codec
 import json { Json }
 import ./order { Order }
-import ./pile { Kind }
+import ./pile { Kind, kind_of }
 import ./pyramid { Pyramid, Row }
 import ./stall { Stall }
 import ./tomato { Ripeness, Tomato }
@@ -45,17 +45,23 @@ pub fn Design.copy_of(stall: Stall) -> Design? {
 pub fn Design.opening(self) -> Stall {
   claim result.pulls.is_empty() and result.orders == @orders
 
-  var rows = List<Row>()
-  for length in reverse 1..=@row_count {
-    var row: Row = []
-    for id in tomato_count(length - 1)..tomato_count(length) {
-      row.push(Tomato { id, weight: @tomatoes[id].weight, ripeness: @tomatoes[id].ripeness })
+  // The pyramid is full, and has each tomato where the design lists it.
+  claim result.pyramid.rows.size == @row_count
+  claim every height, row in result.pyramid.rows {
+    row.size == @row_count - height and every column, place in row {
+      kind_of(place) == @tomatoes.get(tomato_count(row.size - 1) + column) and place is not none
     }
-
-    rows.push(row)
   }
 
+  rows = List.filled_by(@row_count, height => @row_of(@row_count - height))
   Stall(Pyramid.stack(rows) else panic("a full pyramid has no holes"), @orders)
+}
+
+fn Design.row_of(self, length: Int) -> Row {
+  List.filled_by(length, column => {
+    id = tomato_count(length - 1) + column
+    some(Tomato { id, weight: @tomatoes[id].weight, ripeness: @tomatoes[id].ripeness })
+  })
 }
 
 // Games and scores are saved under this.

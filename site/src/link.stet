@@ -48,4 +48,25 @@ pub proof fn gives_back_what_was_shared(shared: Shared) {
 
 pub proof fn is_refused_if_cut_short(shared: Shared, cut: Str) {
   claim if write(shared).starts_with(cut) and cut.size < write(shared).size { parse(cut) is none }
+
+  if write(shared).starts_with(cut)
+      and cut.size < write(shared).size
+      and cut.strip_prefix(prefix) is some(digits)
+      and codec.from_hex(digits) is some(bytes) {
+    cut_hex_gives_cut_bytes(bytes_of(shared), digits)
+    needs_every_byte(shared, bytes)
+  }
+}
+
+proof fn cut_hex_gives_cut_bytes(whole: [u8], digits: [u8]) {
+  require digits.is_prefix_of(codec.hex_of(whole).bytes)
+  claim if digits.size % 2 == 0 { codec.hex_decoded(digits) == whole[..digits.size / 2] }
+
+  codec.hex_round_trip(whole[..digits.size / 2])
+}
+
+// The sizes come before what they measure, so fewer bytes never add up.
+proof fn needs_every_byte(shared: Shared, bytes: [u8]) {
+  require bytes.is_prefix_of(bytes_of(shared)), bytes.size < bytes_of(shared).size
+  claim from_bytes(bytes) is none
 }

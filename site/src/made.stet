@@ -20,6 +20,9 @@ pub fn Made.name(self) -> Text {
 }
 
 pub fn Made.puzzle(self) -> Puzzle {
+  claim result.id == @design.id() and result.opening == @design.opening()
+  claim result.par() == @solution.size and result.has_target() == not @is_par
+
   advice = if @is_par {
     "Stacked by hand. There's no shorter way than par."
   } else {

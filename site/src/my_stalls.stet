@@ -32,8 +32,6 @@ pub action ask_to_remove(made: Made) {
     decline: "Keep it",
     is_destructive: true,
   ) {
-    remove(made.design.id())
+    @records.remove(made.design.id())
   }
 }
-
-pub fn remove(id: Str) { @records.remove(id) }

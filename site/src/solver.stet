@@ -18,6 +18,9 @@ pub fn Answer.route(self) -> List<Int>? {
   }
 }
 
+// No list is longer than this, so a search of this width drops nothing.
+pub const full_width = 1 << 56
+
 data Lead { stall: Stall, pulls_left: Int }
 
 // Tries every first pull, then every second one, and so on, up to `max_pulls` in all. To bound the
@@ -39,6 +42,8 @@ pub fn solve(start: Stall, width: Size, max_pulls: Int = Int.max_value()) -> Ans
       start.pulls.size + columns.size > max_pulls
     }
   }
+
+  claim if width == full_width { result is :shortest(_) | :impossible }
 
   var leads: List<Lead> = [Lead { stall: start, pulls_left: 0 }]
   var is_thorough = true
