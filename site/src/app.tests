@@ -1,6 +1,9 @@
+import json
 import test_tabs { BoundingBox, BrowserTab, css, open_blank_tab, open_tab }
-import ./helpers { open_stall }
+import ./bookmark { Bookmark }
+import ./helpers { checked, design_of, open_stall }
 import ./levels
+import ./made { Made }
 
 with test_tabs
 
@@ -122,6 +125,18 @@ test "the game stays in view as it's played, on any phone held sideways" {
   tab.tap("Restart")
   expect tab.texts(css("#best")) == ["11"] and out_of_view(tab, width, height) == []
   expect not tab.overflows_horizontally(css(".chalkboard"))
+}
+
+test "a made stall with the wordiest orders and a target is in view on the smallest phone" {
+  set_time_limit(120s)
+  design = design_of("9v / 9v 9v / 9v 9v 9v / 9v 9v 9v 9v", "18v 18v 18v 18v 18v")
+  made = Made { ..checked("W".repeat(30), design), is_par: false }
+  tab = open_phone(568, 320)
+  tab.store(:tab, "tab-bookmark", json.encode(Bookmark { puzzle_id: design.id(), made }))
+  tab.store(:local, "scores", `{"best":{"` + design.id() + `":10}}`)
+  tab.reload()
+  expect tab.texts(css("dt")) == ["Pulls", "Target", "Best"] and out_of_view(tab, 568, 320) == []
+  expect not tab.overflows_horizontally(css(".chalkboard, .chalkboard dl div, .bubble"))
 }
 
 test "clicking about at random breaks nothing" {

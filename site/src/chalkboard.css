@@ -80,6 +80,7 @@ li + li::before {
   dl, .tools { order: -1 }
   dl { gap: 0; padding: 0; border: 0 }
   dt { font-size: 0.68rem; letter-spacing: 0 }
+  .has-target dt { text-transform: none }
   dd { font-size: 1.6rem }
   p, button { font-size: 0.85rem }
 

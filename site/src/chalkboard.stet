@@ -16,7 +16,7 @@ pub view Chalkboard() {
       <h2 id="title">{game.puzzle.title}</h2>
     </hgroup>
     <p>{game.puzzle.advice}</p>
-    <dl>
+    <dl class.has-target={game.puzzle.has_target()}>
       <div><dt>"Pulls"</dt><dd id="pulls">"{game.stall.pulls.size}"</dd></div>
       <div>
         <dt>

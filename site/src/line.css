@@ -83,4 +83,9 @@ progress { flex: 1; width: 0; min-width: 0 }
   .order, [aria-current] .order { flex-wrap: wrap; justify-content: center; gap: 0 0.15rem; font-size: 0.8rem }
   .ripeness { flex-basis: 100% }
   .served .order { text-decoration: line-through }
+
+  /* With five in line on a small phone, "very ripe" would take two lines. */
+  @media (orientation: landscape) and (height < 32rem) {
+    ol:has(li:nth-child(5)) .ripeness { font-size: min(0.8rem, 2vw) }
+  }
 }
