@@ -82,7 +82,7 @@ view RowButtons() {
 }
 
 view OrderFields() {
-  <fieldset tabindex="-1">
+  <fieldset id="orders" tabindex="-1">
     <legend>"Orders, in turn"</legend>
     for index, order in workshop.draft.orders key index {
       <OrderField index={index} order={order}/>
@@ -116,7 +116,10 @@ view OrderField(index: Int, order: Order) {
       class="ghost icon"
       aria-label="Remove order {index + 1}"
       disabled={workshop.draft.orders.size == 1}
-      on.click={workshop.apply(:remove_order(index))}
+      on.click={
+        workshop.apply(:remove_order(index))
+        Window.focus("orders")
+      }
     >
       <Icon name={icons.x}/>
     </button>

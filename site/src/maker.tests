@@ -79,7 +79,7 @@ test "there are from one to five orders" {
   tab = open_tab("/")
   open_maker(tab)
   tab.click("Remove order 1")
-  expect tab.is_disabled("Remove order 1")
+  expect tab.is_disabled("Remove order 1") and tab.is_focused(css("#orders"))
   while tab.is_visible("Add an order") { tab.click("Add an order") }
   expect shown(tab).ends_with("for 6o 5r 5r 5r 5r")
 }
