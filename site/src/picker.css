@@ -40,3 +40,6 @@ h3 { margin: 0; font: 700 1.2rem var(--font-heading) }
 article { display: grid; grid-template: 1fr / minmax(0, 1fr) }
 .name { overflow: clip; overflow-wrap: anywhere; text-align: center }
 .options { display: flex; justify-content: center }
+
+/* Fifty tall pyramids are slow to lay out, and most are off the screen. */
+.mine .thumbnail { height: 4.5rem; content-visibility: auto }
