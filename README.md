@@ -1,6 +1,6 @@
 # The Tomato Pyramid
 
-A puzzle of small avalanches, in HTML and SVG. You run a market stall, and each customer wants an exact weight of tomatoes at one ripeness. Pull fruit from the bottom of the pyramid, plan what rolls down, and serve everyone in as few pulls as you can. There are twelve stalls, and a new one each day.
+A puzzle of small avalanches, in HTML and SVG. You run a market stall, and each customer wants an exact weight of tomatoes at one ripeness. Pull fruit from the bottom of the pyramid, plan what rolls down, and serve everyone in as few pulls as you can. There are twelve stalls, and a new one each day. You can also make your own, and send it to a friend as a link.
 
 Point at a tomato in the bottom row to see its avalanche, and click to pull it. On a touch screen, tap once to look and again to pull. The number keys pull too, Z undoes, R restarts and H gives a hint. Your browser keeps your best scores and your game at each stall, with what its hints promised. Each tab has its own game, and a new tab takes up the latest.
 
@@ -15,7 +15,7 @@ It's written in Stet, whose pages are experimental. It has only been tried in Ch
 
 ## Limits
 
-- **A hint's search is cut short.** It takes about half a second on stall 12. After pulling 3 and 4 there, it finds "no clear way", though a much wider search finishes in 18 pulls.
+- **A hint's search is cut short.** It takes about half a second on stall 12, and up to a second on the hardest made stalls that were tried. After pulling 3 and 4 on stall 12, it finds "no clear way", though a much wider search finishes in 18 pulls.
 - **Making the daily stall holds up the page,** at each reload too. That's a quarter of a second on a usual day of 2027 and nearly two on the worst, and a phone may take longer.
 - **Earlier days' stalls aren't offered.** An unfinished one can be played past midnight, but once you leave it the market has only today's.
 - **A pen pulls at one tap.** It's treated as a mouse, so one that can't hover gets no preview.
@@ -43,7 +43,7 @@ The brief left these open, and they were decided here:
 
 "Make a stall", in the market, opens your draft: a title of up to 30 characters, a full pyramid of 3 to 7 rows, and 1 to 5 orders of 1 to 40 oz. Choose a tomato in the picture, and then its weight and ripeness. On a keyboard, the arrows choose, 1 to 9 set the weight, and G, O, R and V the ripeness. The draft outlasts a reload.
 
-Check answers with a *par*, which can't be beaten, or a *target*, which might be. Or it says that the stall certainly can't be finished, or that it couldn't tell. Up to four rows it's always certain, and a stall gets the same answer on every device. It runs in the background and can be cancelled, and changing a tomato or an order withdraws its answer. Only a stall with a par or a target can be saved, played or shared.
+Check answers with a *par*, which can't be beaten, or a *target*, which might be. Or it says that the stall certainly can't be finished, or that it couldn't tell. Up to four rows it's always certain, and a stall gets the same answer on every device. It runs in the background and can be cancelled, and took 2.5 seconds on the hardest stalls that were tried. Changing a tomato or an order withdraws its answer. Only a stall with a par or a target can be saved, played or shared.
 
 Saved stalls are under "My stalls", and play like any other. A target earns stars as a par does, but is never called par or unbeatable, and stays when it's beaten. These stars don't count toward the 36. Made stalls with the same pyramid and orders are one stall, which saving renames and opening a link doesn't. The list holds 50, and drops nothing when it's full. Removing a stall asks first, and keeps its best score.
 
@@ -58,13 +58,13 @@ These must always hold:
 The ticket left these open, and they were decided here:
 
 - A *character* is a Unicode code point, so 🍅 is one and a flag is two. Thirty of the longest emoji wouldn't fit in a link. A longer title can be typed, but not saved or shared.
-- A link holds only the title, the pyramid and the orders. The browser that opens it runs Check for itself.
+- A link holds only the title, the pyramid and the orders. The browser that opens it runs Check for itself, unless it has listed that stall already.
 - A link to a stall that you've listed opens it under your title for it.
 - Each tab has its own draft, and a new tab takes up the latest. Copying the current stall replaces the draft, title and all.
 - Rows come and go at the bottom of the pyramid, and one that's taken away comes back as it was.
 - Sharing a draft doesn't save it. While the list is full, a draft can still be played and shared, and a listed stall renamed.
 - A removed stall keeps its game and its promises too. If it's the one that you're playing, you play on.
-- If two tabs take the last place in the list at the same instant, both stalls are kept.
+- If two tabs take the last place in the list at the same instant, both stalls are kept, and it holds 51.
 
 ## What's proved
 
@@ -86,6 +86,11 @@ These hold for every pyramid, line of orders and pull. They say nothing of a cal
 - Whatever was hinted before, a hint offers a way whenever a first hint in that position would, and never a longer one.
 - Every way that a hint offers is remembered, through pulls, Undo and Restart. In any position along one, a hint offers a way that's no longer.
 - A bookmark that's resumed on the same puzzle gives back the same position, and every remembered way. Marking one puzzle's place changes no other's, and drops no way that was saved before.
+- A made stall opens with a full pyramid, and with just the tomatoes and the orders of its design.
+- A stall that passes Check can be finished in its par or its target, and a par can't be beaten. Check says that a stall can't be finished only when it can't. Up to four rows, it always says that or gives a par.
+- The part of a link from its # has at most 500 characters. It reads back as exactly the title, pyramid and orders that were shared, and is refused wherever it's cut short.
+- Two made stalls have the same id just when they have the same pyramid and orders, and none has a numbered or a daily stall's. Games and scores are kept by id.
+- The list turns away only a new stall, and just when it already has 50 or more. Saving a listed stall replaces it where it stands, and a link leaves it as it is.
 
 The claims about every way of playing on are stated of a model of the game, in position and pile, and each real pull is proved to follow it. The proofs stop at the answers of these functions. That the page calls them at the right time, and shows and saves what they give, is only tested.
 
@@ -97,6 +102,8 @@ The claims about every way of playing on are stated of a model of the game, in p
 - **How good hints and warnings are.** A hint's search is cut short to stay quick, so once you've left the known solution it may offer a longer way than the best, or find "no clear way". The warning that an order can't be filled may come some pulls after the game was lost.
 - **Hints on the page.** Tests follow them to the end, through reloads, Undo, Restart and visits to another stall, and check after each event that the hint on show belongs to the position.
 - **Bookmarks in the browser.** Writing one, and finding its puzzle again, are tested by comparing two tabs with a model as they play, change stalls, reload and close.
+- **Made stalls in the browser.** The ticket's eight cases are page tests. So are two tabs that save at once, a full list, full storage, a cancelled check, a beaten target, and that a link goes through Check. A saved stall's solution is replayed as it's read, but whether it's a par is taken on trust from the browser's own storage.
+- **How good Check is above four rows.** It finds the par of each of the twelve stalls. Its answers for 21 others are pinned, as are an id and a link, since links that have been sent depend on them. It couldn't tell for 21 of 80 random stalls of seven rows and four orders. Its time was measured by hand.
 - **The page:** the preview, the drawing, the figures, the keys, touch, saving, and fitting the screen. Of the sound, only its switch is tested.
 
 ## The code
@@ -107,10 +114,12 @@ It's all in site/src, where each file's tests and styles lie beside it.
 |-|-|
 | The rules, with their claims | tomato, pyramid, order, stall, puzzle, attempt, scores |
 | Looking ahead | forecast, supply, solver, hint |
-| Only for the proofs | position, pile, proofs/supply, proofs/solver |
+| Only for the proofs | position, pile (apart from its Kind), proofs/supply, proofs/solver |
 | The puzzles | levels, daily, notation |
-| The page's state and input | game, bookmark, keys, sound |
+| Made stalls, with their claims | design, draft, check, made, collection, link |
+| The page's state and input | game, bookmark, keys, sound, workshop, my_stalls |
+| Making and sharing | maker, stacker, check_board, share, arrival |
 | The picture | scene, layout, fruit, preview, pull_button, furniture, shelf, town, diagram |
 | Around the picture | app, line, customer, portrait, chalkboard, caption, wording, picker, result, rating, help |
 
-The page uses Stet's look, icons, dialogs, toasts and shortcuts. It leaves out extra/undo, since a game is its list of pulls, and replaying all but the last works after a reload too. It leaves out tooltips, since one would cover the avalanche that it describes.
+The page uses Stet's look, icons, dialogs, toasts and shortcuts. It leaves out extra/undo, since a game is its list of pulls, and replaying all but the last works after a reload too. It leaves out tooltips, since one would cover the avalanche that it describes. The maker's orders don't use extra/sortable, since there are at most five, and each is just two choices.
