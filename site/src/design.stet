@@ -98,7 +98,4 @@ pub proof fn reads_back(design: Design) { claim Design.read(design.bytes()) == d
 // So two made stalls share a game and a score just when they have the same pyramid and orders.
 pub proof fn only_twins_share_an_id(one: Design, other: Design) {
   claim (one.id() == other.id()) == (one == other)
-
-  reads_back(one)
-  reads_back(other)
 }
