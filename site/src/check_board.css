@@ -10,7 +10,8 @@ section {
   box-shadow: 0 0 0 2px #5e3517, inset 0 0 14px rgb(0 0 0 / 0.5);
 }
 
-.answer { display: flex; align-items: center; gap: 0.5rem; min-height: 3.2rem }
+/* There's room for three lines, so that the buttons stay still as the answer changes. */
+.answer { display: flex; align-items: center; gap: 0.5rem; min-height: 4.3rem }
 p { flex: 1; margin: 0; font-size: 0.9rem }
 b { display: block; color: var(--gold); font: 700 1.25rem/1.2 var(--font-heading) }
 
