@@ -103,7 +103,7 @@ The claims about every way of playing on are stated of a model of the game, in p
 - **Hints on the page.** Tests follow them to the end, through reloads, Undo, Restart and visits to another stall, and check after each event that the hint on show belongs to the position.
 - **Bookmarks in the browser.** Writing one, and finding its puzzle again, are tested by comparing two tabs with a model as they play, change stalls, reload and close.
 - **Made stalls in the browser.** The ticket's eight cases are page tests. So are two tabs that save at once, a full list, full storage, a cancelled check, a beaten target, and that a link goes through Check. A saved stall's solution is replayed as it's read, but whether it's a par is taken on trust from the browser's own storage.
-- **How good Check is above four rows.** It finds the par of each of the twelve stalls. Its answers for 21 others are pinned, as are an id and a link, since links that have been sent depend on them. It couldn't tell for 21 of 80 random stalls of seven rows and four orders. Its time was measured by hand.
+- **How good Check is above four rows.** It finds the par of each of the twelve stalls. Its answers for 21 others are pinned, as are an id and a link, since links that have been sent depend on them. It couldn't tell for 18 of 80 random stalls of seven rows and four orders. Its time was measured by hand.
 - **The page:** the preview, the drawing, the figures, the keys, touch, saving, and fitting the screen. Of the sound, only its switch is tested.
 
 ## The code
