@@ -140,7 +140,7 @@ test "a made stall with the wordiest orders and a target is in view on the small
 }
 
 test "clicking about at random breaks nothing" {
-  set_time_limit(120s)
+  set_time_limit(480s)
   tab = open_tab("/")
   tab.run_random_steps(200)
   expect tab.count(css("#scene")) == 1

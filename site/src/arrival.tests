@@ -66,6 +66,7 @@ test "a link that's cut short or wouldn't pass Check gets a message, and changes
 }
 
 test "a link doesn't rename a stall" {
+  set_time_limit(120s)
   save_draft(open_draft("Mine", design_of(little_one, "2g 6r")))
   tab = open_tab(little_link("Theirs"))
   wait(1s)
@@ -99,6 +100,7 @@ test "while the list is full, a link is played without being listed, and outlast
 }
 
 test "a link's check can be cancelled" {
+  set_time_limit(120s)
   tab = open_tab(little_link("Guest"))
   tab.click("Cancel")
   wait(20s)

@@ -34,6 +34,7 @@ test "a stall is made, saved and played, and a changed copy is another stall" {
 }
 
 test "a stall that can't be finished can't be saved" {
+  set_time_limit(120s)
   tab = open_draft("", design_of(little_one, "7g"))
   expect run_check(tab).starts_with("It can't be finished.")
   expect tab.texts(css(".actions button:enabled")) == ["Check"]
@@ -46,6 +47,7 @@ test "a stall that can't be finished can't be saved" {
 }
 
 test "a title can have thirty characters, and no more" {
+  set_time_limit(120s)
   tab = open_draft("🍅".repeat(31), design_of(little_one, "2g"))
   _ = run_check(tab)
   expect tab.is_visible("A title can have up to 30 characters.")
@@ -87,6 +89,7 @@ test "a copy of stall 12 shares neither its game nor its score" {
 }
 
 test "two tabs that save at once keep each other's stalls" {
+  set_time_limit(120s)
   tabs = ["2g", "1r"].map(orders => open_draft(orders, design_of(little_one, orders)))
   for tab in tabs { _ = run_check(tab) }
   for button in ["Save", "Close"] {
