@@ -1,6 +1,6 @@
 # The Tomato Pyramid
 
-A puzzle of small avalanches, in HTML and SVG. You run a market stall, and each customer wants an exact weight of tomatoes at one ripeness. Pull fruit from the bottom of the pyramid, plan what rolls down, and serve everyone in as few pulls as you can. There are twelve stalls, and a new one each day. You can also make your own, and send it to a friend as a link.
+A puzzle of small avalanches, in HTML and SVG. You run a market stall, and each customer wants an exact weight of tomatoes at one ripeness. Pull fruit from the bottom of the pyramid, plan what rolls down, and serve everyone in as few pulls as you can. There are twelve stalls, and a new one each day. You can also make your own, and send it to a friend as a link, or play one that you've finished again, flipped.
 
 Point at a tomato in the bottom row to see its avalanche, and click to pull it. On a touch screen, tap once to look and again to pull. The number keys pull too, Z undoes, R restarts and H gives a hint. Your browser keeps your best scores and your game at each stall, with what its hints promised. Each tab has its own game, and a new tab takes up the latest.
 
@@ -65,6 +65,25 @@ The ticket left these open, and they were decided here:
 - Sharing a draft doesn't save it. While the list is full, a draft can still be played and shared, and a listed stall renamed.
 - A removed stall keeps its game and its promises too. If it's the one that you're playing, you play on.
 - If two tabs take the last place in the list at the same instant, both stalls are kept, and it holds 51.
+
+## Playing a stall flipped
+
+When everyone is served, "Play it flipped" opens the same stall from behind the counter: every row is reversed, and the orders stay. That's a made stall like any other, with its own tile, game and best score. While the list is full, the page says so and it's played unlisted. If it's listed already, it opens as its tile would.
+
+Its title is the first 22 characters of the title on show, and then " flipped". If that title already ends in " flipped", the ending is dropped instead.
+
+These must always hold:
+
+- A flipped stall has exactly the original's tomatoes, with each row reversed, and exactly its orders.
+- Flipping never changes the maker's draft, a listed title, or any stall's best score.
+
+The ticket left these open, and they were decided here:
+
+- The left one still wins a tie, so a flipped stall isn't always a mirror image to play. The click runs Check, and the stall gets the answer that the maker or a link would give it. Stall 4's par goes from 5 to 7, stall 8's from 8 to 6, and stall 12 gets a target of 14.
+- A flipped stall that can't be finished, or for which Check couldn't tell, isn't played or listed. The card stays, and says why.
+- So it does for a daily stall with an order of over 40 oz, which no made stall may have. The first from 2027 on is that of 2035-08-24.
+- Cancel, or leaving the card in any way, calls off a flip that's still being checked.
+- Flipping a numbered or a daily stall twice gives a made copy of it, with its own game and score. A listed stall whose rows read the same both ways is its own flip, and starts over.
 
 ## What's proved
 
