@@ -64,6 +64,16 @@ fn Design.row_of(self, length: Int) -> Row {
   })
 }
 
+// The same stall, seen from behind the counter.
+pub fn Design.flipped(self) -> Design {
+  var tomatoes = List<Kind>()
+  for row in 0..@row_count {
+    tomatoes.append(@tomatoes[tomato_count(row)..tomato_count(row + 1)].reversed())
+  }
+
+  Design { ..self, tomatoes }
+}
+
 // Games and scores are saved under this.
 pub fn Design.id(self) -> Text { "made-{codec.hex(@bytes())}" }
 

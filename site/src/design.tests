@@ -1,6 +1,7 @@
+import random
 import time { Date }
 import ./daily
-import ./helpers { design_of, little_one, stall_after }
+import ./helpers { design_of, little_one, random_design, stall_after }
 import ./levels
 import ./wording
 
@@ -35,4 +36,14 @@ test "a stall that breaks a limit is no design" {
 // Scores are saved by id.
 test "a design's id never changes" {
   expect design_of(little_one, "2g 6r").id() == "made-030212150c081b06081a"
+}
+
+test "flipping reverses each row, and keeps the orders in their turn" (seed: u32) {
+  var rng = random.new(seed)
+  row_count = rng.between(3, 7)
+  design = random_design(edit rng, row_count, 5, 40)
+  (opening, flipped) = (design.opening(), design.flipped().opening())
+  expect flipped.pyramid.rows.map(wording.row)
+    == opening.pyramid.rows.map(row => wording.row(row.reversed()))
+  expect flipped.orders == opening.orders and design.flipped().flipped() == design
 }

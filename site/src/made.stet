@@ -19,6 +19,13 @@ pub fn Made.name(self) -> Text {
   if unicode.trim(@title).is_empty() { "My stall" } else { @title }
 }
 
+const flipped_ending = " flipped"
+
+pub fn flipped_title(shown: Title) -> Title {
+  if shown.strip_suffix(flipped_ending) is some(original) { return original }
+  shown.first_chars(longest_title - flipped_ending.size) + flipped_ending
+}
+
 pub fn Made.puzzle(self) -> Puzzle {
   claim result.id == @design.id() and result.opening == @design.opening()
   claim result.par() == @solution.size and result.has_target() == not @is_par

@@ -69,3 +69,21 @@ test "a player who beats a target is told so, and the target stays" {
   tab.click("Play again")
   expect tab.texts(css("dt, dd")) == ["Pulls", "0", "Target", "17", "Best", "14"]
 }
+
+test "a flipped title gains its ending after 22 characters, or loses it" {
+  for (shown, flipped) in [
+    ("Little one", "Little one flipped"),
+    ("Little one flipped", "Little one"),
+    ("ABCDEFGHIJKLMNOPQRSTUVWXYZ1234", "ABCDEFGHIJKLMNOPQRSTUV flipped"),
+    ("ABCDEFGHIJKLMNOPQRSTUV flipped", "ABCDEFGHIJKLMNOPQRSTUV"),
+    ("Twice flipped flipped", "Twice flipped"),
+    ("Unflipped", "Unflipped flipped"),
+    ("A Flipped", "A Flipped flipped"),
+    ("A flipped one", "A flipped one flipped"),
+    (" flipped", ""),
+  ] {
+    expect flipped_title(shown) == flipped
+  }
+
+  expect flipped_title("🍅".repeat(30)) == "🍅".repeat(22) + " flipped"
+}
