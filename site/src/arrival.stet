@@ -1,8 +1,6 @@
 // Opens the stall in the page's address.
 import router
-import worker
 import widgets/dialog
-import ./check { check }
 import ./game
 import ./link
 import ./made { Made }
@@ -36,9 +34,7 @@ task open_link {
 
 fn stall_in(fragment: Str) -> Made {
   shared = link.parse(fragment) else fail Refusal.damaged
-  await until my_stalls.is_loaded
-  if my_stalls.find(shared.design.id()) is some(listed) { return listed }
-  verdict = await worker.run(() => check(shared.title, shared.design)) else fail Refusal.unavailable
+  verdict = await my_stalls.find_or_check(shared.title, shared.design) else fail Refusal.unavailable
   match verdict {
     :playable(made) => made
     :impossible => fail Refusal.impossible

@@ -1,8 +1,11 @@
 // The made stalls that this browser has listed.
 import storage
+import worker
 import widgets/dialog
+import ./check { Verdict, check }
 import ./collection { Entry, Source }
-import ./made { Made }
+import ./design { Design }
+import ./made { Made, Title }
 
 // Each stall is a record of its own, so two tabs that save at once can't lose each other's.
 live records = storage.records<Entry>("stalls")
@@ -12,6 +15,14 @@ pub live is_stored = @records.is_saved
 pub live has_failed = @records.has_failed
 
 pub fn find(id: Str) -> Made? { @records.all.get(id)?.made }
+
+// A listed stall has passed Check already, and keeps its own title. Gives none if Check couldn't be
+// loaded.
+pub fn find_or_check(title: Title, design: Design) -> Verdict? {
+  await until @is_loaded
+  if find(design.id()) is some(listed) { return Verdict.playable(listed) }
+  await worker.run(() => check(title, design))
+}
 
 // Returns false if there's no room.
 pub fn add(made: Made, source: Source) -> Bool {
