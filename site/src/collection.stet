@@ -8,7 +8,7 @@ pub const capacity = 50
 pub data Entry { number: Int, made: Made }
 Entry is Json
 
-pub type Source = maker | link
+pub type Source = maker | link | flip
 
 // What the list should hold under this stall's id, or none if there's no room for it.
 pub fn entry_for(listed: Map<Text, Entry>, made: Made, source: Source) -> Entry? {
@@ -17,10 +17,10 @@ pub fn entry_for(listed: Map<Text, Entry>, made: Made, source: Source) -> Entry?
   // Only a new stall is turned away, and just when there are 50 already.
   claim (result is none) == (known is none and listed.size >= 50)
 
-  // Saving a stall renames it where it stands, and a link leaves it as it is.
+  // Saving a stall renames it where it stands, and a link or a flip leaves it as it is.
   claim if result is some(entry) and (known is none or source == :maker) { entry.made == made }
   claim if known is some(entry) { result?.number == entry.number }
-  claim if known is not none and source == :link { result == known }
+  claim if known is not none and source != :maker { result == known }
 
   if listed.get(made.design.id()) is some(entry) {
     return if source == :maker { Entry { ..entry, made } } else { entry }

@@ -1,6 +1,7 @@
 // The card that's shown when the last customer has been served.
 import widgets/dialog
 import ./customer { Customer }
+import ./flip { Refusal, open_flipped }
 import ./game
 import ./levels
 import ./portrait { Portrait }
@@ -30,16 +31,40 @@ pub view ResultCard(must_wait: Bool, on.browse) {
   if @is_open and not must_wait {
     <dialog.Dialog class="result" aria-labelledby="praise" on.close={@is_open = false}>
       <Verdict/>
-      <div class="row">
-        <button on.click={game.restart()}>"Play again"</button>
-        if levels.following(game.puzzle) is some(next) {
-          <button class="primary" autofocus on.click={game.open(next)}>"Next stall"</button>
-        } else {
-          <button class="primary" autofocus on.click={browse()}>"Choose a stall"</button>
-        }
-      </div>
+      <Choices on.browse={browse()}/>
     </dialog.Dialog>
   }
+}
+
+view Choices(on.browse) {
+  var is_flipping = false
+  var refusal: Refusal? = none
+
+  // This ends with the card, so a slow check can't take the player from whatever they chose next.
+  task flip_the_stall {
+    run while @is_flipping
+
+    @refusal = none
+    await open_flipped() catch Refusal(why) { @refusal = why }
+    @is_flipping = false
+  }
+
+  <div class="row">
+    <button on.click={game.restart()}>"Play again"</button>
+    <button id="flip" on.click={@is_flipping = true}>"Play it flipped"</button>
+    if levels.following(game.puzzle) is some(next) {
+      <button class="primary" autofocus on.click={game.open(next)}>"Next stall"</button>
+    } else {
+      <button class="primary" autofocus on.click={on.browse()}>"Choose a stall"</button>
+    }
+  </div>
+  <p id="flipping" role="status">
+    if @is_flipping {
+      <span class="spinner"></span>"Checking it flipped…"
+    } else if @refusal is some(refusal) {
+      {refusal.reason()}
+    }
+  </p>
 }
 
 view Verdict() {

@@ -1,0 +1,123 @@
+import test_tabs { BrowserTab, css, wait }
+import ./helpers {
+  choose_tile, design_of, fill_the_list, little_one, open_draft, open_maker, open_quietly,
+  open_stall, pull, run_check, stall_after, tiles,
+}
+import ./wording
+
+with test_tabs
+
+// Makes the last pulls, and waits for the card.
+fn finish(tab: BrowserTab, numbers: [Int]) {
+  pull(tab, numbers)
+  wait(2s)
+}
+
+fn flip(tab: BrowserTab) {
+  tab.click("Play it flipped")
+  wait(1s)
+}
+
+fn finish_stall_2(tab: BrowserTab) {
+  open_stall(tab, 2)
+  finish(tab, [3, 3, 3])
+}
+
+fn make_and_play(title: Str, pyramid: Str, orders: Str) -> BrowserTab {
+  tab = open_draft(title, design_of(pyramid, orders))
+  _ = run_check(tab)
+  tab.click("Save and play")
+  tab
+}
+
+fn chalkboard(tab: BrowserTab) -> Text { tab.texts(css("#title, dt, dd")).join(" ") }
+fn stars(tab: BrowserTab) -> Int { tab.count(css(".result .earned")) }
+
+fn shows(tab: BrowserTab, pyramid: Str, orders: Str) -> Bool {
+  stall = stall_after(pyramid, orders, [])
+  tab.texts(css("#scene li")) == stall.pyramid.rows.map(wording.row)
+    and tab.texts(css(".order")) == stall.orders.map(it => "{it.weight} oz {it.ripeness.label}")
+}
+
+test "a numbered stall is flipped into a made one, whose game a second flip carries on" {
+  set_time_limit(120s)
+  tab = open_quietly("/")
+  finish_stall_2(tab)
+  expect tab.texts(css(".result .row button")) == ["Play again", "Play it flipped", "Next stall"]
+  expect tab.is_focused("Next stall")
+  flip(tab)
+  expect tab.count(css("dialog")) == 0 and chalkboard(tab) == "Heavy wins flipped Pulls 0 Par 3"
+  expect shows(tab, "3o / 9r 2g / 5o 7g 4o / 8o 1g 2o 6g", "8g 9r")
+  pull(tab, [2])
+  tab.reload()
+  expect chalkboard(tab) == "Heavy wins flipped Pulls 1 Par 3"
+  finish(tab, [2, 2])
+  expect stars(tab) == 3 and tab.is_focused("Choose a stall")
+  tab.click("Choose a stall")
+  expect tab.texts(css("#earned")) == ["3 of 36 stars"]
+  tab.click("Close")
+  expect tiles(tab) == [("Heavy wins flipped", 3)]
+
+  choose_tile(tab, "Heavy wins flipped")
+  pull(tab, [2])
+  finish_stall_2(tab)
+  flip(tab)
+  expect chalkboard(tab) == "Heavy wins flipped Pulls 1 Par 3 Best 3"
+  expect tiles(tab) == [("Heavy wins flipped", 3)]
+}
+
+test "a made stall is flipped and flipped back, and keeps its score and the maker's draft" {
+  set_time_limit(120s)
+  tab = make_and_play("Little one", little_one, "2g 6r")
+  drafts = (tab.stored(:local, "draft"), tab.stored(:tab, "tab-draft"))
+  finish(tab, [1, 1, 2, 3])
+  expect stars(tab) == 2
+  flip(tab)
+  expect chalkboard(tab) == "Little one flipped Pulls 0 Par 3"
+  expect shows(tab, "4r / 3g 5o / 1r 6v 2g", "2g 6r")
+  pull(tab, [3, 3, 1])
+  expect tiles(tab) == [("Little one", 2), ("Little one flipped", 3)]
+  open_maker(tab)
+  expect tab.value("Title") == "Little one"
+  expect (tab.stored(:local, "draft"), tab.stored(:tab, "tab-draft")) == drafts
+  tab.click("Close")
+  wait(2s)
+  expect stars(tab) == 3
+
+  flip(tab)
+  expect chalkboard(tab) == "Little one Pulls 0 Par 3 Best 4" and shows(tab, little_one, "2g 6r")
+  expect tiles(tab) == [("Little one", 2), ("Little one flipped", 3)]
+}
+
+test "a long title is cut to fit its ending, and the flipped stall can be shared" {
+  set_time_limit(120s)
+  tab = make_and_play("ABCDEFGHIJKLMNOPQRSTUVWXYZ1234", little_one, "9r")
+  finish(tab, [1, 2, 1, 2])
+  flip(tab)
+  title = "ABCDEFGHIJKLMNOPQRSTUV flipped"
+  expect chalkboard(tab) == "{title} Pulls 0 Par 4"
+  tab.click("Stalls")
+  tab.click("Share {title}")
+  (_, some(fragment)) = tab.value("Link").cut('#') else panic("that link has no stall")
+  friend = open_quietly("/#{fragment}", browser: "friend")
+  wait(1s)
+  expect chalkboard(friend) == "{title} Pulls 0 Par 4"
+  expect shows(friend, "4r / 3g 5o / 1r 6v 2g", "9r")
+  finish(friend, [3, 2, 3, 2])
+  expect stars(friend) == 3
+}
+
+test "while the list is full, the page says so and a flipped stall is played unlisted" {
+  set_time_limit(120s)
+  tab = open_quietly("/")
+  fill_the_list(tab, 50)
+  finish_stall_2(tab)
+  flip(tab)
+  expect tab.has_text(css(".toast"), "My stalls is full")
+  pull(tab, [2])
+  tab.reload()
+  expect chalkboard(tab) == "Heavy wins flipped Pulls 1 Par 3"
+  pull(tab, [2, 2])
+  expect tab.texts(css("#best")) == ["3"]
+  expect tiles(tab) == List.filled_by(50, i => ("Filler {i}", 0))
+}
