@@ -1,7 +1,7 @@
 import test_tabs { BrowserTab, css, open_tab, wait }
 import ./design { Design }
 import ./helpers {
-  design_of, fill_the_list, little_one, open_draft, open_maker, open_quietly, open_stall, pull,
+  all_stored, design_of, fill_the_list, little_one, open_draft, open_maker, open_quietly, open_stall, pull,
   save_draft, tiles, too_hard,
 }
 import ./link { Shared }
@@ -18,11 +18,6 @@ fn follow(tab: BrowserTab, address: Str) {
 }
 
 fn playing(tab: BrowserTab) -> List<Text> { tab.texts(css("#title, #pulls")) }
-
-fn all_stored(tab: BrowserTab) -> List<Text?> {
-  tab.stored_keys(:local).map(key => tab.stored(:local, key))
-    + tab.stored_keys(:tab).map(key => tab.stored(:tab, key))
-}
 
 const odd_title = "<b>Zoë</b> & 🍅 #1"
 

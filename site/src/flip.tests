@@ -1,8 +1,14 @@
+import json
 import test_tabs { BrowserTab, css, wait }
+import time { Date }
+import ./bookmark { Bookmark }
+import ./daily
 import ./helpers {
-  choose_tile, design_of, fill_the_list, little_one, open_draft, open_maker, open_quietly,
-  open_stall, pull, run_check, stall_after, tiles,
+  all_stored, checked, choose_tile, design_of, fill_the_list, little_one, open_draft, open_maker,
+  open_quietly, open_stall, pull, run_check, stall_after, tiles,
 }
+import ./levels
+import ./puzzle { Puzzle }
 import ./wording
 
 with test_tabs
@@ -28,6 +34,19 @@ fn make_and_play(title: Str, pyramid: Str, orders: Str) -> BrowserTab {
   _ = run_check(tab)
   tab.click("Save and play")
   tab
+}
+
+fn open_card(puzzle: Puzzle) -> BrowserTab {
+  tab = open_quietly("/")
+  bookmark = Bookmark { puzzle_id: puzzle.id, pulls: puzzle.solution, made: puzzle.made }
+  tab.store(:tab, "tab-bookmark", json.encode(bookmark))
+  tab.reload()
+  wait(2s)
+  tab
+}
+
+fn made_stall(title: Str, pyramid: Str, orders: Str) -> Puzzle {
+  checked(title, design_of(pyramid, orders)).puzzle()
 }
 
 fn chalkboard(tab: BrowserTab) -> Text { tab.texts(css("#title, dt, dd")).join(" ") }
@@ -120,4 +139,107 @@ test "while the list is full, the page says so and a flipped stall is played unl
   pull(tab, [2, 2])
   expect tab.texts(css("#best")) == ["3"]
   expect tiles(tab) == List.filled_by(50, i => ("Filler {i}", 0))
+}
+
+test "ties still go to the left, so a flipped stall has its own par, or a target" {
+  set_time_limit(120s)
+  (puzzle, board) = each(
+    (levels.all[3], "Dead heat flipped Pulls 0 Par 7"),
+    (levels.all[7], "Top shelf flipped Pulls 0 Par 6"),
+    (levels.all[11], "Harvest festival flipped Pulls 0 Target 14"),
+    (
+      daily.for_date(Date { year: 2027, month: 1, day: 9 }),
+      "Stall of the day flipped Pulls 0 Par 8",
+    ),
+  )
+
+  tab = open_card(puzzle)
+  flip(tab)
+  expect chalkboard(tab) == board
+}
+
+test "a stall that can't be played flipped gets a message on its card, and changes nothing" {
+  set_time_limit(120s)
+  (puzzle, message) = each(
+    (
+      made_stall("", "8v / 4o 4g / 6v 9v 8v", "4g"),
+      "Flipped, this stall can't be finished, since the left one still wins a tie.",
+    ),
+    (
+      made_stall(
+        "",
+        "2v/3v 8v/3r 6v 2r/1o 5r 2v 1v/6r 9o 6o 8o 9v/5g 2r 4g 3g 7g 2g/4o 1v 2v 9r 9o 5o 3o",
+        "5g 5r 13v 4v",
+      ),
+      "There's no telling whether this stall can be finished when it's flipped.",
+    ),
+    (
+      daily.for_date(Date { year: 2035, month: 8, day: 24 }),
+      "This stall can't be flipped, since an order is over 40 oz.",
+    ),
+  )
+
+  tab = open_card(puzzle)
+  (board, stored) = (chalkboard(tab), all_stored(tab))
+  flip(tab)
+  expect tab.texts(css("#flipping")) == [message]
+  expect chalkboard(tab) == board and all_stored(tab) == stored
+  tab.press("escape")
+  expect tiles(tab) == []
+}
+
+test "a flip is called off by Cancel, by leaving the card, or by a link" {
+  set_time_limit(120s)
+  tab = open_card(levels.all[1])
+  tab.click("Play it flipped")
+  expect tab.texts(css("#flipping")) == ["Checking it flipped…"]
+  way_out = each("Cancel", "Play again", "Next stall", "escape", "link")
+  match way_out {
+    "escape" => tab.press("escape")
+    "link" => tab.visit("/#stall=00")
+    else => tab.click(way_out)
+  }
+
+  if way_out == "Cancel" { expect tab.is_focused("Play it flipped") }
+  wait(20s)
+  if way_out == "link" { tab.click("Close") }
+  expect tab.texts(css("#title"))
+    == [if way_out == "Next stall" { "A little sauce" } else { "Heavy wins" }]
+  tab.press("escape")
+  expect tiles(tab) == []
+}
+
+test "a flip doesn't rename a stall, even one that another tab lists during the check" {
+  set_time_limit(120s)
+  other = open_draft("Mine", design_of("4r / 3g 5o / 1r 6v 2g", "2g 6r"))
+  _ = run_check(other)
+  tab = open_card(made_stall("Little one", little_one, "2g 6r"))
+  if each(true, false) {
+    other.click("Save")
+    flip(tab)
+  } else {
+    tab.click("Play it flipped")
+    other.click("Save")
+    expect tab.is_visible("Checking it flipped…")
+    wait(1s)
+  }
+
+  expect chalkboard(tab) == "Mine Pulls 0 Par 3" and tiles(tab) == [("Mine", 0)]
+}
+
+test "a listed stall that reads the same both ways is its own flip" {
+  set_time_limit(120s)
+  tab = make_and_play("Even", "4r / 3g 3g / 1r 6v 1r", "1r")
+  finish(tab, [2, 1])
+  flip(tab)
+  expect chalkboard(tab) == "Even Pulls 0 Par 1 Best 2" and tiles(tab) == [("Even", 2)]
+}
+
+test "a stall with no title is flipped under the one on show, and can be removed" {
+  set_time_limit(120s)
+  tab = open_card(made_stall(" ", little_one, "2g"))
+  flip(tab)
+  expect tiles(tab) == [("My stall flipped", 0)]
+  for target in ["Stalls", "Remove My stall flipped", "Remove", "Close"] { tab.click(target) }
+  expect tiles(tab) == []
 }

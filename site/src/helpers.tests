@@ -167,6 +167,11 @@ pub fn open_quietly(address: Str, browser: Str = "tab") -> BrowserTab {
   tab
 }
 
+pub fn all_stored(tab: BrowserTab) -> List<Text?> {
+  tab.stored_keys(:local).map(key => tab.stored(:local, key))
+    + tab.stored_keys(:tab).map(key => tab.stored(:tab, key))
+}
+
 pub fn open_maker(tab: BrowserTab) {
   tab.click("Stalls")
   tab.click("Make a stall")

@@ -49,6 +49,11 @@ view Choices(on.browse) {
     @is_flipping = false
   }
 
+  fn cancel() {
+    @is_flipping = false
+    Window.focus("flip")
+  }
+
   <div class="row">
     <button on.click={game.restart()}>"Play again"</button>
     <button id="flip" on.click={@is_flipping = true}>"Play it flipped"</button>
@@ -58,13 +63,13 @@ view Choices(on.browse) {
       <button class="primary" autofocus on.click={on.browse()}>"Choose a stall"</button>
     }
   </div>
-  <p id="flipping" role="status">
-    if @is_flipping {
-      <span class="spinner"></span>"Checking it flipped…"
-    } else if @refusal is some(refusal) {
-      {refusal.reason()}
-    }
-  </p>
+  <div class="row progress">
+    if @is_flipping { <span class="spinner"></span> }
+    <p id="flipping" role="status">
+      if @is_flipping { "Checking it flipped…" } else { {@refusal?.reason() else ""} }
+    </p>
+    if @is_flipping { <button class="link" on.click={cancel()}>"Cancel"</button> }
+  </div>
 }
 
 view Verdict() {
