@@ -1,5 +1,5 @@
 import json
-import test_tabs { BoundingBox, BrowserTab, css, open_blank_tab, open_tab }
+import test_tabs { BoundingBox, BrowserTab, css, open_blank_tab, open_tab, wait }
 import ./bookmark { Bookmark }
 import ./helpers { checked, design_of, open_stall }
 import ./levels
@@ -137,6 +137,34 @@ test "a made stall with the wordiest orders and a target is in view on the small
   tab.reload()
   expect tab.texts(css("dt")) == ["Pulls", "Target", "Best"] and out_of_view(tab, 568, 320) == []
   expect not tab.overflows_horizontally(css(".chalkboard, .chalkboard dl div, .bubble"))
+}
+
+fn card_fits(tab: BrowserTab, width: Int, height: Int) -> Bool {
+  card = tab.bounding_box(css(".result"))
+  is_on_screen(card, width, height)
+    and not tab.overflows_horizontally(css(".result"))
+    and tab.bounding_boxes(css(".result button, #flipping"))
+      .all(box => { box.y + box.height <= card.y + card.height })
+}
+
+test "the card's buttons fit any phone, stay still during a flip's check, and fit with its refusal" {
+  set_time_limit(120s)
+  phones = sideways_phones + [(320, 568), (360, 740), (390, 844)]
+  (width, height) = phones[each(0..phones.size)]
+  design = design_of("8v / 4o 4g / 6v 9v 8v", "4g")
+  made = Made { ..checked("", design), is_par: false }
+  bookmark = Bookmark { puzzle_id: design.id(), pulls: made.solution, made }
+  tab = open_phone(width, height)
+  tab.store(:tab, "tab-bookmark", json.encode(bookmark))
+  tab.reload()
+  wait(2s)
+  expect tab.count(css(".result button")) == 3 and card_fits(tab, width, height)
+  place = tab.bounding_box("Play it flipped")
+  tab.tap("Play it flipped")
+  expect tab.is_visible("Cancel") and card_fits(tab, width, height)
+  expect (tab.bounding_box("Play it flipped").y - place.y).abs() < 1.0
+  wait(1s)
+  expect tab.has_text(css("#flipping"), "can't be finished") and card_fits(tab, width, height)
 }
 
 test "clicking about at random breaks nothing" {
