@@ -33,6 +33,12 @@ pub view Help(on.close) {
       "On a keyboard, the number keys pull."
     </p>
     <shortcuts.Sheet commands={keys.tools}/>
+    <h3>"Play it flipped"</h3>
+    <p>
+      "When everyone is served, “Play it flipped” gives you the same orders with every row reversed, "
+      "and keeps that stall under “My stalls”. The left one still wins a tie, so its par may differ. "
+      "If no way to finish it is found, the card says so."
+    </p>
     <h3>"Make your own"</h3>
     <p>
       "Under Stalls, choose “Make a stall”. Choose each tomato in the picture, set its weight and "
