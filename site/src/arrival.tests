@@ -1,8 +1,8 @@
 import test_tabs { BrowserTab, css, open_tab, wait }
 import ./design { Design }
 import ./helpers {
-  all_stored, design_of, fill_the_list, little_one, open_draft, open_maker, open_quietly, open_stall, pull,
-  save_draft, tiles, too_hard,
+  all_stored, design_of, fill_the_list, little_one, open_draft, open_maker, open_quietly,
+  open_stall, pull, save_draft, tiles, too_hard,
 }
 import ./link { Shared }
 import ./made { Title }

@@ -28,10 +28,29 @@ pub fn tomato_count(rows: Int) -> Int { rows * (rows + 1) / 2 }
 
 // Gives none if the stall breaks a limit, or its pyramid isn't full.
 pub fn Design.copy_of(stall: Stall) -> Design? {
+  spec rows = stall.pyramid.rows
+  claim if result is some(design) {
+    design.row_count == rows.size and design.orders == stall.orders
+  }
+
+  // The design lists each tomato where it stands.
+  claim if result is some(design) and is_triangle(rows) {
+    every row in rows { is_listed(row, design.tomatoes) }
+  }
+
   row_count = try RowCount.of(stall.pyramid.rows.size)
   var tomatoes = List<Kind>()
-  for row in reverse stall.pyramid.rows {
-    for place in row {
+  for height, row in reverse stall.pyramid.rows {
+    invariant if is_triangle(rows) { tomatoes.size == tomato_count(row_count - height) }
+    invariant if is_triangle(rows) {
+      every above in height..row_count { is_listed(rows[above], tomatoes) }
+    }
+
+    spec earlier = tomatoes
+    for column, place in row {
+      invariant tomatoes.size == earlier.size + column and earlier.is_prefix_of(tomatoes)
+      invariant every left in 0..column { kind_of(row[left]) == tomatoes[earlier.size + left] }
+
       tomato = try place
       tomatoes.push(Kind { weight: tomato.weight, ripeness: tomato.ripeness })
     }
@@ -39,6 +58,17 @@ pub fn Design.copy_of(stall: Stall) -> Design? {
 
   if tomatoes.size != tomato_count(row_count) { return none }
   Design { row_count, tomatoes, orders: try Orders.of(stall.orders) }
+}
+
+// Each row is one shorter than the one below, as in every stall that can be played.
+spec fn is_triangle(rows: [Row]) -> Bool {
+  every height, row in rows { row.size == rows.size - height }
+}
+
+spec fn is_listed(row: Row, tomatoes: [Kind]) -> Bool {
+  every column, place in row {
+    place is not none and kind_of(place) == tomatoes.get(tomato_count(row.size - 1) + column)
+  }
 }
 
 // Each tomato's id is its place in the design's list.
@@ -66,6 +96,15 @@ fn Design.row_of(self, length: Int) -> Row {
 
 // The same stall, seen from behind the counter.
 pub fn Design.flipped(self) -> Design {
+  claim result.row_count == @row_count and result.orders == @orders
+
+  // Each row has the same tomatoes, from right to left.
+  claim every row in 0..@row_count {
+    every column in 0..=row {
+      result.tomatoes[tomato_count(row) + column] == @tomatoes[tomato_count(row) + row - column]
+    }
+  }
+
   var tomatoes = List<Kind>()
   for row in 0..@row_count {
     tomatoes.append(@tomatoes[tomato_count(row)..tomato_count(row + 1)].reversed())
@@ -104,6 +143,45 @@ fn weight_in(byte: u8) -> Int { Int(byte) / 4 }
 fn ripeness_in(byte: u8) -> Ripeness { Ripeness.all[Int(byte) % 4] }
 
 pub proof fn reads_back(design: Design) { claim Design.read(design.bytes()) == design }
+
+// In the stall that's played, no tomato is lost, changed or moved to another row.
+pub proof fn opens_with_each_row_reversed(design: Design) {
+  spec original = design.opening()
+  spec flipped = design.flipped().opening()
+  claim flipped.orders == original.orders and flipped.pyramid.has_shape_of(original.pyramid)
+  claim every height, row in original.pyramid.rows {
+    every column, place in row {
+      kind_of(flipped.pyramid.rows[height][row.size - 1 - column]) == kind_of(place)
+    }
+  }
+
+  prove every height, row in original.pyramid.rows {
+    every column, place in row {
+      kind_of(flipped.pyramid.rows[height][row.size - 1 - column]) == kind_of(place)
+    }
+  } by {
+    swaps_ends(design, row.size - 1, column)
+  }
+}
+
+proof fn swaps_ends(design: Design, row: Int, column: Int) {
+  require 0 <= column <= row < design.row_count
+  claim design.flipped().tomatoes.get(tomato_count(row) + row - column)
+    == design.tomatoes.get(tomato_count(row) + column)
+}
+
+// So flipping back finds the original's tile, game and score.
+pub proof fn flips_back(design: Design) {
+  claim design.flipped().flipped() == design
+
+  spec back = design.flipped().flipped()
+  prove every i in 0..design.tomatoes.size { back.tomatoes[i] == design.tomatoes[i] } by {
+    row = [1, 3, 6, 10, 15, 21].count(start => start <= i)
+    column = i - tomato_count(row)
+    swaps_ends(design.flipped(), row, row - column)
+    swaps_ends(design, row, column)
+  }
+}
 
 // So two made stalls share a game and a score just when they have the same pyramid and orders.
 pub proof fn only_twins_share_an_id(one: Design, other: Design) {

@@ -22,6 +22,12 @@ pub fn Made.name(self) -> Text {
 const flipped_ending = " flipped"
 
 pub fn flipped_title(shown: Title) -> Title {
+  claim if shown.ends_with(" flipped") {
+    result + " flipped" == shown
+  } else {
+    result == shown.first_chars(22) + " flipped"
+  }
+
   if shown.strip_suffix(flipped_ending) is some(original) { return original }
   shown.first_chars(longest_title - flipped_ending.size) + flipped_ending
 }
