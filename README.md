@@ -1,6 +1,6 @@
 # The Tomato Pyramid
 
-A puzzle of small avalanches, in HTML and SVG. You run a market stall, and each customer wants an exact weight of tomatoes at one ripeness. Pull fruit from the bottom of the pyramid, plan what rolls down, and serve everyone in as few pulls as you can. There are twelve stalls, and a new one each day. You can also make your own, and send it to a friend as a link, or play one that you've finished again, flipped.
+A puzzle of small avalanches, in HTML and SVG. You run a market stall, and each customer wants an exact weight of tomatoes at one ripeness. Pull fruit from the bottom of the pyramid, plan what rolls down, and serve everyone in as few pulls as you can. There are twelve stalls, and a new one each day. You can also make your own, and send it to a friend as a link. Any that you've finished, you can try flipped.
 
 Point at a tomato in the bottom row to see its avalanche, and click to pull it. On a touch screen, tap once to look and again to pull. The number keys pull too, Z undoes, R restarts and H gives a hint. Your browser keeps your best scores and your game at each stall, with what its hints promised. Each tab has its own game, and a new tab takes up the latest.
 
@@ -81,7 +81,7 @@ The ticket left these open, and they were decided here:
 
 - The left one still wins a tie, so a flipped stall isn't always a mirror image to play. The click runs Check, and the stall gets the answer that the maker or a link would give it. Stall 4's par goes from 5 to 7, stall 8's from 8 to 6, and stall 12 gets a target of 14.
 - A flipped stall that can't be finished, or for which Check couldn't tell, isn't played or listed. The card stays, and says why.
-- So it does for a daily stall with an order of over 40 oz, which no made stall may have. The first from 2027 on is that of 2035-08-24.
+- The same goes for a daily stall with an order of over 40 oz, which no made stall may have. The first from 2027 on is that of 2035-08-24.
 - Cancel, or leaving the card in any way, calls off a flip that's still being checked.
 - Flipping a numbered or a daily stall twice gives a made copy of it, with its own game and score. A listed stall whose rows read the same both ways is its own flip, and starts over.
 
@@ -109,7 +109,9 @@ These hold for every pyramid, line of orders and pull. They say nothing of a cal
 - A stall that passes Check can be finished in its par or its target, and a par can't be beaten. Check says that a stall can't be finished only when it can't. Up to four rows, it always says that or gives a par.
 - The part of a link from its # has at most 500 characters. It reads back as exactly the title, pyramid and orders that were shared, and is refused wherever it's cut short.
 - Two made stalls have the same id just when they have the same pyramid and orders, and none has a numbered or a daily stall's. Games and scores are kept by id.
-- The list turns away only a new stall, and just when it already has 50 or more. Saving a listed stall replaces it where it stands, and a link leaves it as it is.
+- The list turns away only a new stall, and just when it already has 50 or more. Saving a listed stall replaces it where it stands, and a link or a flip leaves it as it is.
+- A design that's copied from a stall has its orders and, if its rows form a triangle, each tomato where it stood. Flipping a design reverses each row and keeps the orders, and flipping it again gives it back.
+- A flipped title is the first 22 characters and " flipped", or else the title without that ending.
 
 The claims about every way of playing on are stated of a model of the game, in position and pile, and each real pull is proved to follow it. The proofs stop at the answers of these functions. That the page calls them at the right time, and shows and saves what they give, is only tested.
 
@@ -122,6 +124,7 @@ The claims about every way of playing on are stated of a model of the game, in p
 - **Hints on the page.** Tests follow them to the end, through reloads, Undo, Restart and visits to another stall, and check after each event that the hint on show belongs to the position.
 - **Bookmarks in the browser.** Writing one, and finding its puzzle again, are tested by comparing two tabs with a model as they play, change stalls, reload and close.
 - **Made stalls in the browser.** The ticket's eight cases are page tests. So are two tabs that save at once, a full list, full storage, a cancelled check, a beaten target, and that a link goes through Check. A saved stall's solution is replayed as it's read, but whether it's a par is taken on trust from the browser's own storage.
+- **Flipping in the browser.** The ticket's six cases are page tests. So are stalls whose par changes, one that can't be finished, one that Check couldn't tell, an order of over 40 oz, calling a flip off, another tab that lists the stall meanwhile, and the card on ten phones' screens. That the draft and the best scores are left alone is only tested. Flipping with no network was tried by hand, and flipping stall 12 took 0.9 seconds.
 - **How good Check is above four rows.** It finds the par of each of the twelve stalls. Its answers for 21 others are pinned, as are an id and a link, since links that have been sent depend on them. It couldn't tell for 18 of 80 random stalls of seven rows and four orders. Its time was measured by hand.
 - **The page:** the preview, the drawing, the figures, the keys, touch, saving, and fitting the screen. Of the sound, only its switch is tested.
 
@@ -137,7 +140,7 @@ It's all in site/src, where each file's tests and styles lie beside it.
 | The puzzles | levels, daily, notation |
 | Made stalls, with their claims | design, draft, check, made, collection, link |
 | The page's state and input | game, bookmark, keys, sound, workshop, my_stalls |
-| Making and sharing | maker, stacker, check_board, share, arrival |
+| Making, sharing and flipping | maker, stacker, check_board, share, arrival, flip |
 | The picture | scene, layout, fruit, preview, pull_button, furniture, shelf, town, diagram |
 | Around the picture | app, line, customer, portrait, chalkboard, caption, wording, picker, result, rating, help |
 
