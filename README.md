@@ -87,33 +87,48 @@ The ticket left these open, and they were decided here:
 
 ## What's proved
 
-These hold for every pyramid, line of orders and pull. They say nothing of a call that panics or never ends.
+The proofs cover the functions that work out the game, for every pyramid, line of orders and pull. They say nothing of one that stops with an error or never ends. That the page calls them at the right time, and shows and saves their answers, is only tested.
+
+**Pulling and selling**
 
 - Every tomato above the bottom row rests on two others.
 - The heavier tomato takes each gap, the left one wins a tie, and the avalanche stops only when nothing is above the gap.
 - Each tomato that rolls comes down one row, and ripens a step just when it lands beside a very ripe one. No other tomato changes, and the pyramid gets lighter by just the one that was pulled.
 - Every bag that's sold has exactly the weight and the ripeness of its order.
 - A tomato that fits is never wasted, the open bag never holds one that doesn't, and a full bag is sold at once. Every pull is counted.
-- Par earns three stars, up to two more pulls earn two, and fewer pulls never earn fewer.
-- Recording a finished game makes that puzzle's best score the lower of its old one and this game's, and leaves every other puzzle's as it was. An unfinished game records nothing.
-- When an order is found to be impossible to fill, it's one that's still waiting, and no way of playing on fills it.
-- The solver's estimate of the pulls that are left is never too high, and no way beats one that it calls the shortest.
-- On every date, the daily stall's par can be made and can't be beaten, and its id is that date.
-- The game that you're in is always the puzzle's opening after the pulls that it lists, whether you pulled, went back or resumed a bookmark.
-- The way that a hint offers begins with the pulls that you've made, goes on with a tomato that can be pulled, and serves everyone.
-- A hint says that there's no way to finish only when there's none.
-- Whatever was hinted before, a hint offers a way whenever a first hint in that position would, and never a longer one.
-- Every way that a hint offers is remembered, through pulls, Undo and Restart. In any position along one, a hint offers a way that's no longer.
-- A bookmark that's resumed on the same puzzle gives back the same position, and every remembered way. Marking one puzzle's place changes no other's, and drops no way that was saved before.
-- A made stall opens with a full pyramid, and with just the tomatoes and the orders of its design.
-- A stall that passes Check can be finished in its par or its target, and a par can't be beaten. Check says that a stall can't be finished only when it can't. Up to four rows, it always says that or gives a par.
-- The part of a link from its # has at most 500 characters. It reads back as exactly the title, pyramid and orders that were shared, and is refused wherever it's cut short.
-- Two made stalls have the same id just when they have the same pyramid and orders, and none has a numbered or a daily stall's. Games and scores are kept by id.
-- The list turns away only a new stall, and just when it already has 50 or more. Saving a listed stall replaces it where it stands, and a link or a flip leaves it as it is.
-- A design that's copied from a stall has its orders and, if its rows form a triangle, each tomato where it stood. Flipping a design reverses each row and keeps the orders, and flipping it again gives it back.
-- A flipped title is the first 22 characters and " flipped", or else the title without that ending.
 
-The claims about every way of playing on are stated of a model of the game, in position and pile, and each real pull is proved to follow it. The proofs stop at the answers of these functions. That the page calls them at the right time, and shows and saves what they give, is only tested.
+**Scores and saved games**
+
+- Par earns three stars, up to two more pulls earn two, and fewer pulls never earn fewer.
+- The daily stall's par can be made and can't be beaten, and its score is kept under its own date.
+- Finishing a stall makes its best score the lower of the old one and this game's, and changes no other stall's. An unfinished game sets no score.
+- Your game is always what its pulls would give from the stall's start, even after Undo or taking up a saved game.
+- A saved game gives back the same position, and every way to finish that hints have offered. Saving one changes no other stall's game, and drops no way that was saved before. Which tab's game you get back is only tested.
+
+**Hints and warnings**
+
+- The way that a hint offers carries on from your pulls, starts with a tomato that can be pulled, and serves everyone.
+- A hint says that there's no way to finish only when there's none. It may still find "no clear way" when there is one.
+- Earlier hints never make a later one worse. It offers a way whenever a first hint in that position would, and never a longer one.
+- Every way that a hint offers is remembered, through pulls, Undo and Restart. In any position along it, a hint offers a way that's no longer.
+- A warning that an order can't be filled is always right, and is about a customer who's still waiting.
+- The search behind hints and pars never overestimates the pulls that are left, and a way that it calls the shortest can't be beaten.
+
+**Made stalls**
+
+- A made stall opens with a full pyramid, and with just the tomatoes and the orders that it was given.
+- A stall that passes Check can be finished in its par or its target, and a par can't be beaten. Check says that a stall can't be finished only when it can't. Up to four rows, it always says that or gives a par.
+- A link has at most 500 characters from its #. It gives back exactly the title, pyramid and orders that were shared, and one that's cut short gives no stall.
+- Two made stalls share a game and a score just when they have the same pyramid and orders. None shares them with a numbered or a daily stall.
+- My stalls turns away only a new stall, and just when it already has 50 or more. Saving a listed stall replaces it where it stands, and a link or a flip leaves it as it is. That the rest of the list is left alone is only tested.
+
+**Copying and flipping**
+
+- A copy of a stall has its orders, and each tomato where it stood.
+- Flipping reverses each row and keeps the orders, and flipping again gives back the same pyramid.
+- A flipped title is the first 22 characters and then " flipped". If it already has that ending, the ending is dropped instead.
+
+A flip starts from a copy. That a stall can be copied at all is only tested, and a daily stall with an order of over 40 oz can't be.
 
 ## What's only tested
 
@@ -122,7 +137,7 @@ The claims about every way of playing on are stated of a model of the game, in p
 - **That stalls never change.** The twelve are pinned, and so are the daily stalls of those two years and of six distant dates. A daily stall depends on the solver and its estimate, as well as the generator.
 - **How good hints and warnings are.** A hint's search is cut short to stay quick, so once you've left the known solution it may offer a longer way than the best, or find "no clear way". The warning that an order can't be filled may come some pulls after the game was lost.
 - **Hints on the page.** Tests follow them to the end, through reloads, Undo, Restart and visits to another stall, and check after each event that the hint on show belongs to the position.
-- **Bookmarks in the browser.** Writing one, and finding its puzzle again, are tested by comparing two tabs with a model as they play, change stalls, reload and close.
+- **Saved games in the browser.** Writing one, and finding its stall again, are tested by comparing two tabs with a model as they play, change stalls, reload and close.
 - **Made stalls in the browser.** The ticket's eight cases are page tests. So are two tabs that save at once, a full list, full storage, a cancelled check, a beaten target, and that a link goes through Check. A saved stall's solution is replayed as it's read, but whether it's a par is taken on trust from the browser's own storage.
 - **Flipping in the browser.** The ticket's six cases are page tests. So are stalls whose par changes, one that can't be finished, one that Check couldn't tell, an order of over 40 oz, calling a flip off, another tab that lists the stall meanwhile, and the card on ten phones' screens. That the draft and the best scores are left alone is only tested. Flipping with no network was tried by hand, and flipping stall 12 took 0.9 seconds.
 - **How good Check is above four rows.** It finds the par of each of the twelve stalls. Its answers for 21 others are pinned, as are an id and a link, since links that have been sent depend on them. It couldn't tell for 18 of 80 random stalls of seven rows and four orders. Its time was measured by hand.
@@ -143,5 +158,7 @@ It's all in site/src, where each file's tests and styles lie beside it.
 | Making, sharing and flipping | maker, stacker, check_board, share, arrival, flip |
 | The picture | scene, layout, fruit, preview, pull_button, furniture, shelf, town, diagram |
 | Around the picture | app, line, customer, portrait, chalkboard, caption, wording, picker, result, rating, help |
+
+The claims about every way of playing on are stated of a model of the game, in position and pile, and each real pull is proved to follow it.
 
 The page uses Stet's look, icons, dialogs, toasts and shortcuts. It leaves out extra/undo, since a game is its list of pulls, and replaying all but the last works after a reload too. It leaves out tooltips, since one would cover the avalanche that it describes. The maker's orders don't use extra/sortable, since there are at most five, and each is just two choices.
