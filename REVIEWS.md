@@ -37,3 +37,38 @@ The notice that the list is full also covers the par, Undo, Restart and Hint on 
 - Outside the browser, Check on the flips of the twelve stalls and of 1,100 daily stalls from 2027 on. All can be played.
 - Titles through a link, a reload and a flip: 30 emoji, joined emoji, markup, a newline, a NUL, a byte-order mark, a right-to-left override, only spaces, and only " flipped". Links that were cut short or had a full stop added.
 - Seven rows with five heavy orders, where a link took up to 3.1 seconds to open and a hint 1.1. The widest titles on five phones' screens, blocked storage, and playing past midnight.
+
+## 2027-01-08, a second review, of ac48db0
+
+The code is the same as in the review above, whose two bugs are still open. This one looked elsewhere. Everything was seen in Chromium, on the released site, with phones' screens and touch emulated.
+
+### Bugs
+
+1. **A double click on an order's remove button removes the next order too.**
+   - *Input:* Choose stall 12, and then Stalls, "Make a stall" and "Copy the current stall". The orders are 15r 9o 9r 6g 11r. Double-click the first order's ×, or double-tap it on a phone.
+   - *Right:* 9o 9r 6g 11r. The player chose to remove one order, and never aimed at the 9o. Elsewhere the page drops the second half of a double click when another control has come under it, as on "Make a stall" and the market's tiles.
+   - *Seen:* 9r 6g 11r. On the third order's ×, both 9r and 6g go. The draft is saved that way, and the maker has no undo.
+2. **In a small window that's wider than it's tall, Hint and Restart are off the screen, and can't be scrolled to.**
+   - *Input:* Open the page on a touch screen of 412 by 380, which is about half of an upright phone's split screen.
+   - *Right:* Undo, Restart and Hint can all be pressed, after scrolling if need be, as they can at 412 by 420. Without a keyboard, there's no other way to ask for a hint.
+   - *Seen:* Hint lies wholly past the right edge, and only 14 pixels of Restart show. Swiping sideways does nothing. The stall's title and advice are cut off, and on stall 12 the orders overlap and the chalkboard covers the end of the caption. At 360 by 310, Restart is gone too, and 9 pixels of Undo are left. Hint is also gone at 455 by 219, which is about a 1366-pixel laptop zoomed to 300%. The buttons need a width of 490.
+
+### For the owner to decide
+
+README.md allows these, but each could hurt a player.
+
+- **An old tab can wipe a newer draft.** Open the maker in tab A. In tab B, give the draft a title and seven rows, and close the tab. In tab A, press "4" under Rows, which is chosen already and changes nothing. A new tab then has the starter, and B's draft is gone.
+- **A hint in an old tab wipes a newer game.** In tab A, choose stall 12. In tab B, pull 2, 3, 5, 7, 4, 4 and close it. In tab A, press H, choose stall 1 and then stall 12. There are no pulls. The R key does the same, though the Restart button is disabled. This is near bug 1 of the review above, but needs no pull, and the stall isn't chosen while it's on show.
+- **A friend's link can end a daily game.** Make three pulls on the daily stall before midnight, and open a link in that tab after it. "Stall of the day" is then the new day's, and the page offers no way back. It gives no warning.
+- **Closing the card takes away "Play it flipped".** After Escape, the finished stall has no button for it, and choosing the stall again starts it over. A reload brings the card back, but nothing says so.
+- **On an upright phone, "Copy the current stall" opens just where "Make a stall" was,** at 390 by 664 and at 412 by 780. A quick double tap is dropped, but a second tap 0.6 seconds after the first wiped the draft. That adds to the review above, which found that the button doesn't ask.
+
+### Tried, with nothing wrong
+
+- 52 random made stalls of five to seven rows, opened by link, against a separate model. There were 2,340 steps by mouse, touch and keys, with hints, Undo, Restart and reloads. The drawn fruit, the screen reader's rows, the scale, the stars and the best score all matched. A plain search confirmed 50 pars and 53 warnings that a game was lost, and gave up on 18 more warnings.
+- The longest game, in which 28 tomatoes go in one bag, by following the hints.
+- The daily stall in five time zones, on a leap day, on a day with no midnight, and with the market left open past midnight.
+- Eight links in eight tabs at once. Links with a query, `index.html`, capital hex digits or `%3D`. A reload during a link's check, Back and Forward after it, and a Check that failed to load and was tried again.
+- Closing the browser and starting it again, a frozen tab that sets a score after another has, and storage that fills up and is then freed.
+- A title typed by an input method, and one of 200,000 characters. The number pad, digits that need Shift, Caps Lock, and double clicks on the twelve tiles on five screens.
+- The maker in dark mode and in forced colors. In forced colors the game is playable, but the hinted tomato has no ring and the town shows through the chalkboard.
