@@ -1,6 +1,7 @@
 import test_tabs { BrowserTab, css, open_blank_tab, open_tab, role }
 import ./helpers {
-  design_of, enter, little_one, open_maker, open_quietly, open_stall, pull, share_a_center,
+  design_of, enter, little_one, open_draft, open_maker, open_quietly, open_stall, pull, run_check,
+  share_a_center,
 }
 
 with test_tabs
@@ -73,6 +74,31 @@ test "a copy is of the current stall's opening, and a row that's taken away come
   expect shown(tab) == "3o 2g 9r 4o 7g 5o for 8g 9r" and tab.is_visible("Row 1, tomato 1")
   tab.click("4 rows")
   expect shown(tab) == "3o 2g 9r 4o 7g 5o 6g 2o 1g 8o for 8g 9r"
+}
+
+const question = "Replace your draft?"
+
+test "copying asks before it replaces a draft, and declining leaves the maker as it was" {
+  set_time_limit(120s)
+  tab = open_draft("Little one", design_of(little_one, "2g 6r"))
+  expect run_check(tab).starts_with("Par 3.")
+  for declines_by_key in [false, true] {
+    tab.click("Copy the current stall")
+    expect tab.is_visible(question)
+    if declines_by_key { tab.press("escape") } else { tab.click("Keep it") }
+    expect tab.texts(css("dialog h2")) == ["Make a stall"] and tab.value("Title") == "Little one"
+    expect shown(tab) == "4r 5o 3g 2g 6v 1r for 2g 6r"
+    expect tab.has_text(css("#answer"), "Par 3.") and tab.is_enabled("Save")
+  }
+
+  tab.click("Copy the current stall")
+  tab.click("Replace")
+  for _ in 0..2 {
+    expect tab.value("Title") == "Opening time"
+    expect shown(tab) == "6r 2o 8g 7r 5o 3r 4g 9o 6g 2r 3r 5g 1o 4r 8o for 7r 11g"
+    tab.reload()
+    open_maker(tab)
+  }
 }
 
 test "there are from one to five orders" {
