@@ -1,4 +1,6 @@
+import json
 import test_tabs { BrowserTab, css, open_blank_tab, open_tab, role }
+import ./draft { Draft, starter }
 import ./helpers {
   design_of, enter, little_one, open_draft, open_maker, open_quietly, open_stall, pull, run_check,
   share_a_center,
@@ -99,6 +101,55 @@ test "copying asks before it replaces a draft, and declining leaves the maker as
     tab.reload()
     open_maker(tab)
   }
+}
+
+type Work = nothing | title | rows | tomato | hidden_tomato | order | new_order | removal | put_back
+
+fn do_work(tab: BrowserTab, work: Work) {
+  match work {
+    :nothing => return
+    :title => tab.type("Title", "Mine")
+    :rows => tab.click("3 rows")
+    :tomato => tab.press_in(css("#place-0"), "9")
+    :hidden_tomato => {
+      rows = tab.name_of(css(`.rows [aria-pressed="true"]`))
+      tab.click("7 rows")
+      tab.press_in(css("#place-27"), "1")
+      tab.click(rows)
+    }
+    :order => tab.type("Weight of order 1", "40 oz")
+    :new_order => for target in ["Remove order 2", "Add an order"] { tab.click(target) }
+    :removal => tab.click("Remove order 1")
+    :put_back => {
+      title = tab.value("Title")
+      for text in ["Mine", title[..]] { tab.type("Title", text) }
+    }
+  }
+}
+
+// This includes the rows that have been taken away.
+fn whole_draft(tab: BrowserTab) -> Draft {
+  json.decode<Draft>(tab.stored(:tab, "tab-draft") else panic("the maker hasn't been opened"))
+}
+
+test "whatever the work, a copy replaces it only if the player agrees, and never asks idly" {
+  set_time_limit(120s)
+  tab = open_tab("/")
+  open_stall(tab, each(1, 12))
+  open_maker(tab)
+  if each(false, true) { tab.click("Copy the current stall") }
+  do_work(tab, Work.all[each(0..Work.all.size)])
+  before = whole_draft(tab)
+  tab.click("Copy the current stall")
+  was_asked = tab.is_visible(question)
+  if was_asked {
+    tab.click("Keep it")
+    expect whole_draft(tab) == before
+    for target in ["Copy the current stall", "Replace"] { tab.click(target) }
+  }
+
+  expect [tab.value("Title")] == tab.texts(css("#title"))
+  expect was_asked == (before != starter and whole_draft(tab) != before)
 }
 
 test "there are from one to five orders" {
