@@ -43,6 +43,8 @@ The brief left these open, and they were decided here:
 
 "Make a stall", in the market, opens your draft: a title of up to 30 characters, a full pyramid of 3 to 7 rows, and 1 to 5 orders of 1 to 40 oz. Choose a tomato in the picture, and then its weight and ripeness. On a keyboard, the arrows choose, 1 to 9 set the weight, and G, O, R and V the ripeness. The draft outlasts a reload.
 
+"Copy the current stall" replaces the draft, title and all, and so it asks first. Declining, or Escape, leaves the draft and Check's answer as they were. It doesn't ask if the draft is just as a new player's is, or if the copy would change nothing.
+
 Check answers with a *par*, which can't be beaten, or a *target*, which might be. Or it says that the stall certainly can't be finished, or that it couldn't tell. Up to four rows it's always certain, and a stall gets the same answer on every device. It runs in the background and can be cancelled, and took 2.5 seconds on the hardest stalls that were tried. Changing a tomato or an order withdraws its answer. Only a stall with a par or a target can be saved, played or shared.
 
 Saved stalls are under "My stalls", and play like any other. A target earns stars as a par does, but is never called par or unbeatable, and stays when it's beaten. These stars don't count toward the 36. Made stalls with the same pyramid and orders are one stall, which saving renames and opening a link doesn't. The list holds 50, and drops nothing when it's full. Removing a stall asks first, and keeps its best score.
@@ -54,14 +56,15 @@ These must always hold:
 - Every made stall that can be played can be finished in the pulls shown, and one called par can't be beaten, whatever a link says.
 - A link gives back exactly the stall that was shared.
 - Making, opening or removing a stall never changes another stall's game, promises or best score.
+- Copying never replaces work in your draft unless you agree.
 
 The ticket left these open, and they were decided here:
 
 - A *character* is a Unicode code point, so 🍅 is one and a flag is two. Thirty of the longest emoji wouldn't fit in a link. A longer title can be typed, but not saved or shared.
 - A link holds only the title, the pyramid and the orders. The browser that opens it runs Check for itself, unless it has listed that stall already.
 - A link to a stall that you've listed opens it under your title for it.
-- Each tab has its own draft, and a new tab takes up the latest. Copying the current stall replaces the draft, title and all.
-- Rows come and go at the bottom of the pyramid, and one that's taken away comes back as it was.
+- Each tab has its own draft, and a new tab takes up the latest.
+- Rows come and go at the bottom of the pyramid, and one that's taken away comes back as it was. So work in such a row is still work, and a copy asks first.
 - Sharing a draft doesn't save it. While the list is full, a draft can still be played and shared, and a listed stall renamed.
 - A removed stall keeps its game and its promises too. If it's the one that you're playing, you play on.
 - If two tabs take the last place in the list at the same instant, both stalls are kept, and it holds 51.

@@ -11,9 +11,11 @@ import ./stacker { Stacker, TomatoControls }
 import ./tomato { Ripeness }
 import ./workshop
 
-fn copy_current_stall() {
+action copy_current_stall() {
+  skip if running
+
   design = Design.copy_of(game.puzzle.opening) else panic("every stall keeps to the maker's limits")
-  workshop.apply(:start_from(game.puzzle.title, design))
+  await workshop.start_from(game.puzzle.title, design)
 }
 
 pub view Maker(on.close) {

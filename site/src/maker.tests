@@ -152,6 +152,31 @@ test "whatever the work, a copy replaces it only if the player agrees, and never
   expect was_asked == (before != starter and whole_draft(tab) != before)
 }
 
+test "a copy that changes nothing doesn't make an old tab's draft the latest" {
+  old_tab = open_tab("/")
+  open_maker(old_tab)
+  old_tab.click("Copy the current stall")
+  newer = open_tab("/")
+  open_maker(newer)
+  newer.type("Title", "Newer")
+  newer.close()
+  old_tab.click("Copy the current stall")
+  newest = open_tab("/")
+  open_maker(newest)
+  expect newest.value("Title") == "Newer"
+}
+
+test "a link that arrives takes the question away with the maker" {
+  tab = open_draft("Little one", design_of(little_one, "2g 6r"))
+  tab.click("Copy the current stall")
+  expect tab.is_visible(question)
+  tab.visit("/#stall=00")
+  expect tab.texts(css("dialog h2")) == ["This link can't be used"]
+  tab.click("Close")
+  open_maker(tab)
+  expect tab.value("Title") == "Little one"
+}
+
 test "there are from one to five orders" {
   tab = open_tab("/")
   open_maker(tab)
