@@ -1,6 +1,6 @@
 import random { Rng }
 import test_tabs { BrowserTab, css, open_tab }
-import ./helpers { caption, open_stall, open_with_bookmark, pull }
+import ./helpers { caption, open_quietly, open_stall, open_with_bookmark, pull }
 import ./stall { Stall }
 import ./wording
 
@@ -75,6 +75,58 @@ test "a tab that slept through another's game doesn't wipe it" {
   tab.show()
   open_stall(tab, 3)
   expect tab.texts(css("#title, #pulls")) == ["A little sauce", "2"]
+}
+
+// Returns a tab at stall 12 with no pulls, though another has since made six there and closed.
+fn open_old_tab() -> BrowserTab {
+  old_tab = open_quietly("/")
+  open_stall(old_tab, 12)
+  newer = open_tab("/")
+  pull(newer, [2, 3, 5, 7, 4, 4])
+  newer.close()
+  old_tab
+}
+
+test "choosing the stall on show carries on with another tab's later game" {
+  tab = open_old_tab()
+  open_stall(tab, 12)
+  expect tab.texts(css("#pulls")) == ["6"]
+  pull(tab, [3, 1, 5, 3, 5])
+  expect caption(tab) == "Everyone is served!" and tab.texts(css("#pulls, #par")) == ["11", "11"]
+}
+
+test "a hint, or a Restart with no pulls, doesn't wipe another tab's later game" {
+  tab = open_old_tab()
+  tab.press("h")
+  expect tab.texts(css("#pulls")) == ["0"]
+  expect caption(tab) == "Pull number 2, the 5 oz red. You can make par."
+  tab.press("r")
+  open_stall(tab, 1)
+  open_stall(tab, 12)
+  expect tab.texts(css("#pulls")) == ["6"]
+}
+
+test "an old tab keeps its game through a reload, and its next pull makes that the latest" {
+  tab = open_quietly("/")
+  open_stall(tab, 12)
+  pull(tab, [1, 2])
+  newer = open_tab("/")
+  newer.click("Restart")
+  pull(newer, [2, 3, 5, 7, 4, 4])
+  newer.close()
+  tab.reload()
+  expect tab.texts(css("#pulls")) == ["2"]
+  pull(tab, [3])
+  expect open_tab("/").texts(css("#title, #pulls")) == ["Harvest festival", "3"]
+}
+
+test "while the browser's storage is full, choosing the stall on show keeps its game" {
+  tab = open_quietly("/")
+  tab.set_storage_full(true)
+  open_stall(tab, 12)
+  pull(tab, [2, 3])
+  open_stall(tab, 12)
+  expect tab.texts(css("#pulls")) == ["2"]
 }
 
 type Step = pull(column: Int) | undo | choose(level: Int) | reload | close_and_open
