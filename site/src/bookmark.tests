@@ -1,3 +1,4 @@
+import json
 import random { Rng }
 import test_tabs { BrowserTab, css, open_tab }
 import ./helpers { caption, open_quietly, open_stall, open_with_bookmark, pull }
@@ -129,15 +130,17 @@ test "while the browser's storage is full, choosing the stall on show keeps its 
   expect tab.texts(css("#pulls")) == ["2"]
 }
 
-type Step = pull(column: Int) | undo | choose(level: Int) | reload | close_and_open
+type Step = pull(column: Int) | undo | restart | hint | choose(level: Int) | reload | close_and_open
 
 // With only three stalls, the tabs often meet at one.
 fn random_step(edit rng: Rng) -> Step {
-  match rng.below(9) {
+  match rng.below(11) {
     0..=3 => :pull(rng.below(4))
     4 | 5 => :choose(rng.below(3))
     6 => :undo
-    7 => :reload
+    7 => :restart
+    8 => :hint
+    9 => :reload
     else => :close_and_open
   }
 }
@@ -171,10 +174,19 @@ test "each tab and each stall keeps its game, and a new tab takes up the latest"
         earlier = before.stall.pulls[..before.stall.pulls.size - 1]
         game.stall = levels.all[game.level].opening.after(earlier) else never
       }
+      :restart => {
+        tab.press("r")
+        game = new_game(game.level)
+      }
+      :hint => tab.press("h")
       :choose(level) => {
         open_stall(tab, level + 1)
-        if level != game.level or game.stall.is_finished() { game = copy latest_at[level] }
-        if game.stall.is_finished() { game = new_game(level) }
+        if latest_at[level].stall.is_finished() {
+          latest = new_game(level)
+          latest_at[level] = latest
+        }
+
+        game = copy latest_at[level]
       }
       :reload => tab.reload()
       :close_and_open => {
@@ -190,5 +202,12 @@ test "each tab and each stall keeps its game, and a new tab takes up the latest"
     }
 
     for i in 0..2 { expect_to_show(tabs[i], games[i]) }
+
+    // A game that's overwritten may not be missed until many steps later, so look at once.
+    saved = json.decode<Bookmark>(tabs[0].stored(:local, "bookmark") else "\{}")
+    expect saved.puzzle().id == levels.all[latest.level].id
+    for last in latest_at {
+      expect saved.resume(levels.all[last.level]).stall.pulls == last.stall.pulls
+    }
   }
 }
