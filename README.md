@@ -36,7 +36,8 @@ The brief left these open, and they were decided here:
 - Par is the fewest pulls possible, and earns three stars. Up to two more pulls earn two. Undo and hints are free.
 - A hint never promises more pulls than a freshly loaded page would in the same position.
 - If you follow the hints, you finish in no more pulls than any of them promised. A promise outlasts Undo, Restart, a reload and a visit to another stall. It holds in every position on its way, however you came there.
-- Choosing a stall carries on with the game that was last played there, in any tab, or starts over if that was finished.
+- Choosing a stall carries on with the game that was last played there, in any tab, or starts over if that was finished. That goes for the stall on show too. A reload keeps the tab's own game.
+- A stall's saved game gives way only to a later pull, Undo or Restart that changes a game there, or to starting a finished one over. Asking for a hint isn't playing, though its promise is kept. Nor is a Restart with no pulls to take back.
 - A stall never changes its pyramid, its orders or its par, since scores are saved against it. That goes for each date's stall too.
 
 ## Making and sharing a stall
@@ -106,7 +107,9 @@ The proofs cover the functions that work out the game, for every pyramid, line o
 - The daily stall's par can be made and can't be beaten, and its score is kept under its own date.
 - Finishing a stall makes its best score the lower of the old one and this game's, and changes no other stall's. An unfinished game sets no score.
 - Your game is always what its pulls would give from the stall's start, even after Undo or taking up a saved game.
-- A saved game gives back the same position, and every way to finish that hints have offered. Saving one changes no other stall's game, and drops no way that was saved before. Which tab's game you get back is only tested.
+- A saved game gives back the same position, and every way to finish that hints have offered. Saving one changes no other stall's game, and drops no way that was saved before.
+- Saving a hint's promise changes no stall's saved game, and drops no earlier promise.
+- Choosing a stall gives its saved game and promises, whatever the tab was showing, or starts over if that game was finished. It changes no other stall's game. That only a move saves over a game is only tested.
 
 **Hints and warnings**
 
@@ -140,7 +143,7 @@ A flip starts from a copy. That a stall can be copied at all is only tested, and
 - **That stalls never change.** The twelve are pinned, and so are the daily stalls of those two years and of six distant dates. A daily stall depends on the solver and its estimate, as well as the generator.
 - **How good hints and warnings are.** A hint's search is cut short to stay quick, so once you've left the known solution it may offer a longer way than the best, or find "no clear way". The warning that an order can't be filled may come some pulls after the game was lost.
 - **Hints on the page.** Tests follow them to the end, through reloads, Undo, Restart and visits to another stall, and check after each event that the hint on show belongs to the position.
-- **Saved games in the browser.** Writing one, and finding its stall again, are tested by comparing two tabs with a model as they play, change stalls, reload and close.
+- **Saved games in the browser.** Writing one, and finding its stall again, are tested by comparing two tabs with a model as they pull, undo, restart, ask for hints, choose stalls, reload and close.
 - **Made stalls in the browser.** The ticket's eight cases are page tests. So are two tabs that save at once, a full list, full storage, a cancelled check, a beaten target, and that a link goes through Check. A saved stall's solution is replayed as it's read, but whether it's a par is taken on trust from the browser's own storage.
 - **Flipping in the browser.** The ticket's six cases are page tests. So are stalls whose par changes, one that can't be finished, one that Check couldn't tell, an order of over 40 oz, calling a flip off, another tab that lists the stall meanwhile, and the card on ten phones' screens. That the draft and the best scores are left alone is only tested. Flipping with no network was tried by hand, and flipping stall 12 took 0.9 seconds.
 - **How good Check is above four rows.** It finds the par of each of the twelve stalls. Its answers for 21 others are pinned, as are an id and a link, since links that have been sent depend on them. It couldn't tell for 18 of 80 random stalls of seven rows and four orders. Its time was measured by hand.

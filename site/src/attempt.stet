@@ -40,6 +40,10 @@ pub fn Attempt.resume(puzzle: Puzzle, pulls: [Int], routes: [List<Int>]) -> Atte
   }
 }
 
+pub fn Attempt.is_same_game(self, other: Attempt) -> Bool {
+  @puzzle.id == other.puzzle.id and @stall.pulls == other.stall.pulls
+}
+
 // Does nothing if that column can't be pulled.
 pub fn Attempt.pull(edit self, column: Int) {
   spec before = old @stall

@@ -29,6 +29,10 @@ fn Bookmark.place_in(self, puzzle_id: Str) -> Place {
   @others.get(puzzle_id) else Place {}
 }
 
+fn Place.promising(self, routes: [List<Int>]) -> Place {
+  Place { ..self, promised: @promised + routes.filter(route => not @promised.has(route)) }
+}
+
 pub fn Bookmark.mark(edit self, attempt: Attempt) {
   spec before = old self
   claim @puzzle_id == attempt.puzzle.id and @made == attempt.puzzle.made
@@ -43,15 +47,68 @@ pub fn Bookmark.mark(edit self, attempt: Attempt) {
     puzzle.id == @puzzle_id or @resume(puzzle) == before.resume(puzzle)
   }
 
+  claim every id: Text { id == @puzzle_id or @place_in(id) == before.place_in(id) }
   claim before.place_in(@puzzle_id).promised.is_prefix_of(@promised)
 
-  known = @place_in(attempt.puzzle.id).promised
+  known = @place_in(attempt.puzzle.id)
   @others[@puzzle_id] = Place { pulls: @pulls, promised: @promised }
   @others.retain((id, place) => id != attempt.puzzle.id and place != Place {})
   @puzzle_id = attempt.puzzle.id
   @made = attempt.puzzle.made
   @pulls = attempt.stall.pulls
-  @promised = known + attempt.promised.filter(route => not known.has(route))
+  @promised = known.promising(attempt.promised).promised
+}
+
+// Asking for a hint isn't playing, so this leaves alone a game that another tab has played since.
+pub fn Bookmark.keep_promises(edit self, attempt: Attempt) {
+  spec before = old self
+  claim @puzzle_id == before.puzzle_id and @made == before.made
+  claim every route in attempt.promised { @resume(attempt.puzzle).promised.has(route) }
+
+  // No game changes, and no promise is lost.
+  claim every id: Text {
+    @place_in(id).pulls == before.place_in(id).pulls
+      and before.place_in(id).promised.is_prefix_of(@place_in(id).promised)
+  }
+
+  id = attempt.puzzle.id
+  place = @place_in(id).promising(attempt.promised)
+  if id == @puzzle_id { @promised = place.promised } else { @others[id] = place }
+}
+
+// Gives the game to play at the chosen puzzle, in a tab that's showing this one.
+pub fn Bookmark.choose(edit self, chosen: Puzzle, shown: Attempt) -> Attempt {
+  spec before = old self
+  spec last = before.resume(chosen)
+
+  // It's the game that was last played there, whatever the tab shows, unless that was finished.
+  claim result.puzzle == chosen
+  claim if last.stall.is_finished() {
+    result.stall.pulls.is_empty()
+  } else {
+    result.stall.pulls == last.stall.pulls
+  }
+
+  claim every route in before.place_in(chosen.id).promised {
+    if chosen.opening.is_finished_by(route) { result.promised.has(route) }
+  }
+
+  // That's now the game that's saved there, and no other puzzle's game changes.
+  claim if @resume(chosen) returns saved { saved.stall.pulls == result.stall.pulls }
+  claim every id: Text {
+    id == chosen.id or @place_in(id).pulls == before.place_in(id).pulls
+  }
+
+  @keep_promises(shown)
+  var attempt = @resume(chosen)
+  if attempt.stall.is_finished() {
+    attempt.rewind_to(0)
+  } else if attempt.is_same_game(shown) {
+    return attempt
+  }
+
+  @mark(attempt)
+  attempt
 }
 
 // A bookmark for a puzzle that this page doesn't have opens the first stall.

@@ -130,6 +130,44 @@ test "while the browser's storage is full, choosing the stall on show keeps its 
   expect tab.texts(css("#pulls")) == ["2"]
 }
 
+test "choosing the stall on show starts over if another tab finished it" {
+  tab = open_quietly("/")
+  pull(tab, [5])
+  newer = open_tab("/")
+  newer.click("Restart")
+  pull(newer, [1, 4, 2, 4])
+  open_stall(tab, 1)
+  expect tab.texts(css("#pulls, #best")) == ["0", "4"]
+  expect open_tab("/").texts(css("#pulls")) == ["0"]
+}
+
+test "choosing the stall on show keeps its hint just when the game stays the same" {
+  tab = open_quietly("/")
+  tab.click("Hint")
+  open_stall(tab, 1)
+  expect tab.count(css(".hinted")) == 1
+  pull(open_tab("/"), [1])
+  open_stall(tab, 1)
+  expect tab.texts(css("#pulls")) == ["1"] and tab.count(css(".hinted")) == 0
+}
+
+// After 1, 2, 3, 5, a search that knows of no promise takes 16 pulls.
+test "a promise that's made in an old tab holds in any other" {
+  set_time_limit(120s)
+  old_tab = open_quietly("/")
+  open_stall(old_tab, 12)
+  pull(old_tab, [1, 2])
+  newer = open_tab("/")
+  pull(newer, [3, 5])
+  if each(false, true) { open_stall(newer, 1) }
+  old_tab.click("Hint")
+  expect caption(old_tab).ends_with("You can finish in 15 pulls.")
+  open_stall(newer, 12)
+  newer.click("Hint")
+  expect newer.texts(css("#pulls")) == ["4"]
+  expect caption(newer).ends_with("You can finish in 15 pulls.")
+}
+
 type Step = pull(column: Int) | undo | restart | hint | choose(level: Int) | reload | close_and_open
 
 // With only three stalls, the tabs often meet at one.

@@ -65,7 +65,7 @@ pub fn show_hint() {
   if @shown_hint is not none { return }
   known_routes = @attempt.promised.size
   @shown_hint = @attempt.ask_for_hint()
-  if @attempt.promised.size > known_routes { save(@attempt) }
+  if @attempt.promised.size > known_routes { save_promises(@attempt) }
 }
 
 pub fn use_finger(is_finger: Bool) { @is_using_finger = is_finger }
@@ -82,7 +82,8 @@ pub fn pull(column: Int) {
   @attempt.pull(column)
   sound.play_pull(fate, rolls)
   @just_ripened = rolls.filter(roll => roll.ripens).map(roll => roll.landed.id)
-  note_change()
+  @shown_hint = none
+  save_move(@attempt)
   if @is_using_finger { @aim = none }
   if @stall.is_finished() { record_score(@puzzle.id, @stall) }
 }
@@ -91,12 +92,13 @@ fn record_score(puzzle_id: Str, finished: Stall) {
   @saved_scores.change(it => it.record(puzzle_id, finished))
 }
 
-// Choosing a puzzle that's under way carries on with it, and one that's finished starts over.
+// Choosing a puzzle carries on with the game that was last played there, in any tab, or starts over
+// if that was finished.
 pub fn open(chosen: Puzzle) {
-  if chosen.id == @puzzle.id and not @stall.is_finished() { return rename_to(chosen) }
-  @bookmark.read_again()  // A tab that was frozen has missed what the others saved.
-  @attempt = @bookmark.value.resume(chosen)
-  rewind_to(if @stall.is_finished() { 0 } else { @stall.pulls.size })
+  shown = copy @attempt
+  @attempt = @bookmark.change(it => it.choose(chosen, shown))
+  save_in_tab(@attempt)
+  if not @attempt.is_same_game(shown) { clear_marks() }
 }
 
 // The stall is played even if there's no room to list it.
@@ -116,20 +118,27 @@ pub fn undo() {
 pub fn restart() { rewind_to(0) }
 
 fn rewind_to(pull_count: Int) {
+  clear_marks()
+  if pull_count == @stall.pulls.size { return }
   @attempt.rewind_to(pull_count)
+  save_move(@attempt)
+}
+
+fn clear_marks() {
   @aim = none
   @just_ripened = []
-  note_change()
-}
-
-fn note_change() {
   @shown_hint = none
-  save(@attempt)
 }
 
-fn save(played: Attempt) {
+// This replaces whatever any tab played at the stall, so it's only for a move that changed the game.
+fn save_move(played: Attempt) {
   @bookmark.change(it => it.mark(played))
   save_in_tab(played)
+}
+
+fn save_promises(hinted: Attempt) {
+  @bookmark.change(it => it.keep_promises(hinted))
+  save_in_tab(hinted)
 }
 
 fn save_in_tab(played: Attempt) { @tab_bookmark.change(it => it.mark(played)) }
