@@ -143,7 +143,7 @@ A flip starts from a copy. That a stall can be copied at all is only tested, and
 - **That stalls never change.** The twelve are pinned, and so are the daily stalls of those two years and of six distant dates. A daily stall depends on the solver and its estimate, as well as the generator.
 - **How good hints and warnings are.** A hint's search is cut short to stay quick, so once you've left the known solution it may offer a longer way than the best, or find "no clear way". The warning that an order can't be filled may come some pulls after the game was lost.
 - **Hints on the page.** Tests follow them to the end, through reloads, Undo, Restart and visits to another stall, and check after each event that the hint on show belongs to the position.
-- **Saved games in the browser.** Writing one, and finding its stall again, are tested by comparing two tabs with a model as they pull, undo, restart, ask for hints, choose stalls, reload and close.
+- **Saved games in the browser.** Writing one, and finding its stall again, are tested by comparing two tabs with a model as they pull, undo, restart, ask for hints, choose stalls, reload and close. A reload while the shared storage is full, and the tab's own isn't, was tried by hand, and a test starts from what that leaves.
 - **Made stalls in the browser.** The ticket's eight cases are page tests. So are two tabs that save at once, a full list, full storage, a cancelled check, a beaten target, and that a link goes through Check. A saved stall's solution is replayed as it's read, but whether it's a par is taken on trust from the browser's own storage.
 - **Flipping in the browser.** The ticket's six cases are page tests. So are stalls whose par changes, one that can't be finished, one that Check couldn't tell, an order of over 40 oz, calling a flip off, another tab that lists the stall meanwhile, and the card on ten phones' screens. That the draft and the best scores are left alone is only tested. Flipping with no network was tried by hand, and flipping stall 12 took 0.9 seconds.
 - **How good Check is above four rows.** It finds the par of each of the twelve stalls. Its answers for 21 others are pinned, as are an id and a link, since links that have been sent depend on them. It couldn't tell for 18 of 80 random stalls of seven rows and four orders. Its time was measured by hand.

@@ -1,6 +1,6 @@
 import json
 import random { Rng }
-import test_tabs { BrowserTab, css, open_tab }
+import test_tabs { BrowserTab, css, open_blank_tab, open_tab }
 import ./helpers { caption, open_quietly, open_stall, open_with_bookmark, pull }
 import ./stall { Stall }
 import ./wording
@@ -128,6 +128,23 @@ test "while the browser's storage is full, choosing the stall on show keeps its 
   pull(tab, [2, 3])
   open_stall(tab, 12)
   expect tab.texts(css("#pulls")) == ["2"]
+}
+
+// A test can't fill the shared storage and leave room in the tab's, so this stores what that
+// leaves.
+test "a move that only its tab could save outlasts a reload and a choice, until another is made" {
+  is_overtaken = each(false, true)
+  tab = open_blank_tab()
+  stale = `{"puzzle_id":"harvest-festival","pulls":[1]}`
+  tab.store(:local, "sound", "false")
+  tab.store(:local, "bookmark", stale)
+  tab.store(:tab, "tab-bookmark", `{"puzzle_id":"harvest-festival","pulls":[1,2,4]}`)
+  tab.store(:tab, "tab-unreplaced", json.encode(stale))
+  if is_overtaken { pull(open_tab("/"), [1]) }
+  tab.visit("/")
+  expect tab.texts(css("#pulls")) == ["3"]
+  open_stall(tab, 12)
+  expect tab.texts(css("#pulls")) == [if is_overtaken { "2" } else { "3" }]
 }
 
 test "choosing the stall on show starts over if another tab finished it" {

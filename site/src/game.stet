@@ -24,6 +24,10 @@ var attempt = take_up(@tab_bookmark.found else @bookmark.value)
 pub live puzzle = @attempt.puzzle
 pub live stall = @attempt.stall
 
+// A tab's own storage can have room when the rest is full. If this tab's last move couldn't be saved
+// for the others, this is the text that it failed to replace.
+live unreplaced = storage.slot<Text?>("tab-unreplaced", none, area: :tab)
+
 // The column whose pull is being previewed.
 pub var aim: Int? = none
 pub var is_using_finger = false
@@ -43,6 +47,13 @@ fn take_up(saved: Bookmark) -> Attempt { saved.resume(saved.puzzle()) }
 
 // Another tab may move on before this one has made a pull.
 task keep_the_first_game { save_in_tab(@attempt) }
+
+// If no tab has saved anything since, that move is still the latest, even after a reload.
+task retry_the_last_move {
+  if @unreplaced.value == stored_bookmark() { save_move(@attempt) }
+}
+
+fn stored_bookmark() -> Text { Storage.get(:local, "bookmark") else "" }
 
 // Any tab may rename the made stall that this one is playing.
 task follow_renaming {
@@ -133,6 +144,7 @@ fn clear_marks() {
 // This replaces whatever any tab played at the stall, so it's only for a move that changed the game.
 fn save_move(played: Attempt) {
   @bookmark.change(it => it.mark(played))
+  @unreplaced.set(if @bookmark.has_failed { stored_bookmark() } else { none })
   save_in_tab(played)
 }
 
