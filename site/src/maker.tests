@@ -1,5 +1,5 @@
 import json
-import test_tabs { BrowserTab, css, open_blank_tab, open_tab, role }
+import test_tabs { BrowserTab, css, open_blank_tab, open_tab, role, wait }
 import ./draft { Draft, starter }
 import ./helpers {
   design_of, enter, little_one, open_draft, open_maker, open_quietly, open_stall, pull, run_check,
@@ -175,6 +175,41 @@ test "a link that arrives takes the question away with the maker" {
   tab.click("Close")
   open_maker(tab)
   expect tab.value("Title") == "Little one"
+}
+
+fn copy_stall_12() -> BrowserTab {
+  tab = open_tab("/")
+  open_stall(tab, 12)
+  open_maker(tab)
+  tab.click("Copy the current stall")
+  tab
+}
+
+fn orders(tab: BrowserTab) -> Text { shown(tab).cut_text(" for ").1 else never }
+
+test "a double click removes one order, and two separate clicks remove two" {
+  set_time_limit(120s)
+  tab = copy_stall_12()
+  expect not tab.is_visible(question) and orders(tab) == "15r 9o 9r 6g 11r"
+  tab.click("Copy the current stall")
+  expect not tab.is_visible(question)
+  tab.double_click("Remove order 3")
+  expect orders(tab) == "15r 9o 6g 11r"
+  for _ in 0..2 {
+    wait(2s)
+    tab.click("Remove order 1")
+  }
+
+  expect orders(tab) == "6g 11r"
+  tab.click("Copy the current stall")
+  expect tab.is_visible(question)
+}
+
+test "two quick presses of a key remove two orders" {
+  tab = copy_stall_12()
+  key = each("enter", "space")
+  for _ in 0..2 { tab.press_in("Remove order 1", key) }
+  expect orders(tab) == "9r 6g 11r"
 }
 
 test "there are from one to five orders" {
