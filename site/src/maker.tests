@@ -205,6 +205,36 @@ test "a double click removes one order, and two separate clicks remove two" {
   expect tab.is_visible(question)
 }
 
+test "a double click or tap on any order's × removes just that one, even beside its twin" {
+  set_time_limit(120s)
+  is_finger = each(false, true)
+  line = ["2g", "2g", "6r", "9o", "9o"][..each(2..=5)]
+  tab = open_quietly("/")
+  tab.resize(390, 664)
+  for index in 0..line.size {
+    var draft = starter
+    draft.apply(:start_from("", design_of(little_one, line.join(" "))))
+    tab.store(:tab, "tab-draft", json.encode(draft))
+    tab.reload()
+    open_maker(tab)
+    target = "Remove order {index + 1}"
+    if is_finger { double_tap(tab, target) } else { tab.double_click(target) }
+    expect orders(tab) == (line[..index] + line[index + 1..]).join(" ")
+  }
+}
+
+// The second tap lands on whatever has come under the finger.
+fn double_tap(tab: BrowserTab, target: Str) {
+  tab.focus(target)
+  box = tab.bounding_box(target)
+  for _ in 0..2 {
+    maker = tab.bounding_box(css(".maker"))
+    tab.finger_down(css(".maker"), box.x + 10.0 - maker.x, box.y + 10.0 - maker.y)
+    tab.finger_up()
+    wait(100ms)
+  }
+}
+
 test "two quick presses of a key remove two orders" {
   tab = copy_stall_12()
   key = each("enter", "space")
