@@ -46,6 +46,8 @@ The brief left these open, and they were decided here:
 
 "Copy the current stall" replaces the draft, title and all, and so it asks first. Declining, or Escape, leaves the draft and Check's answer as they were. It doesn't ask if the draft is just as a new player's is, or if the copy would change nothing.
 
+A double click or tap on an order's × removes only that order.
+
 Check answers with a *par*, which can't be beaten, or a *target*, which might be. Or it says that the stall certainly can't be finished, or that it couldn't tell. Up to four rows it's always certain, and a stall gets the same answer on every device. It runs in the background and can be cancelled, and took 2.5 seconds on the hardest stalls that were tried. Changing a tomato or an order withdraws its answer. Only a stall with a par or a target can be saved, played or shared.
 
 Saved stalls are under "My stalls", and play like any other. A target earns stars as a par does, but is never called par or unbeatable, and stays when it's beaten. These stars don't count toward the 36. Made stalls with the same pyramid and orders are one stall, which saving renames and opening a link doesn't. The list holds 50, and drops nothing when it's full. Removing a stall asks first, and keeps its best score.

@@ -114,7 +114,9 @@ view OrderField(index: Int, order: Order) {
     >
       for ripeness in Ripeness.all { <option value={ripeness.name}>{ripeness.label}</option> }
     </select>
+    // After a removal this is a new button, and so the page drops the rest of a double click.
     <button
+      key={workshop.draft.orders.size}
       class="ghost icon"
       aria-label="Remove order {index + 1}"
       disabled={workshop.draft.orders.size == 1}
