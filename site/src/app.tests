@@ -91,6 +91,45 @@ test "at no width is a button, an order or the title cut off" {
   expect too_narrow == []
 }
 
+// Names each part that's cut off, spills its words or lies over another, however far one scrolls.
+fn out_of_reach(tab: BrowserTab, width: Int) -> List<Text> {
+  var faults = List<Text>()
+  page = tab.bounding_box(css(".market"))
+  boxes = tab.bounding_boxes(css("h1, nav, .line li, #caption, .scene, .chalkboard"))
+  for i, box in boxes {
+    if box.x < 0.0 or box.x + box.width > F64(width) or box.y + box.height > page.y + page.height {
+      faults.push("part {i} is cut off")
+    }
+
+    if boxes[..i].any(other => box.overlaps(other)) { faults.push("part {i} overlaps another") }
+  }
+
+  if tab.overflows_horizontally(css(".line li, .bubble, .chalkboard, dl div, .tools button")) {
+    faults.push("an order or the chalkboard spills over")
+  }
+
+  faults
+}
+
+test "in a small window, all can be read, and every button pressed" {
+  set_time_limit(120s)
+  (is_finger, width, height) =
+    each((true, 412, 380), (true, 360, 310), (true, 320, 200), (false, 455, 219), (false, 500, 400))
+
+  tab = if is_finger { open_phone(width, height) } else { open_tab("/") }
+  tab.resize(width, height)
+  open_stall(tab, 12)
+  expect out_of_reach(tab, width) == []
+  for (target, pulls) in [(css("#pull-2"), 1), (css("#pull-3"), 2), ("Undo", 1), ("Restart", 0)] {
+    if is_finger and target.contains("#pull") { tab.tap(target) }
+    if is_finger { tab.tap(target) } else { tab.click(target) }
+    expect tab.texts(css("#pulls")) == ["{pulls}"] and out_of_reach(tab, width) == []
+  }
+
+  if is_finger { tab.tap("Hint") } else { tab.click("Hint") }
+  expect tab.count(css("#pull-2.hinted")) == 1 and out_of_reach(tab, width) == []
+}
+
 // This is the height of a line of 12 px type.
 const least_readable_height = 13.5
 
