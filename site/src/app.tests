@@ -130,6 +130,49 @@ test "in a small window, all can be read, and every button pressed" {
   expect tab.count(css("#pull-2.hinted")) == 1 and out_of_reach(tab, width) == []
 }
 
+// It has the wordiest title, orders and scores, and pull 1 has the longest caption.
+fn open_wordiest_stall(tab: BrowserTab) {
+  pyramid = "9v / 9v 9v / 9r 9v 9v / 9r 9v 9v 9v / 1g 9v 9v 9v 9v"
+  design = design_of(pyramid, "18v 18v 18v 18v 18v")
+  made = Made { ..checked("W".repeat(30), design), is_par: false }
+  tab.store(:tab, "tab-bookmark", json.encode(Bookmark { puzzle_id: design.id(), made }))
+  tab.store(:local, "scores", `{"best":{"` + design.id() + `":10}}`)
+  tab.reload()
+}
+
+// The styles change only at a height of 512, and where a window is as wide as it's tall.
+test "in any window from 320 by 200 up, nothing is out of reach" {
+  set_time_limit(5m)
+  is_finger = each(true, false)
+  height = each(200, 511, 512)
+  tab = if is_finger { open_phone(320, height) } else { open_tab("/") }
+  open_wordiest_stall(tab)
+  if is_finger { tab.tap(css("#pull-1")) } else { tab.focus(css("#pull-1")) }
+  expect tab.has_text(css("#caption"), "2 tomatoes will ripen.")
+  var faults = List<Text>()
+  for width in List.filled_by(20, i => 320 + 16 * i) + [360, 568, 703, 704, 959, 960, 2560] {
+    tab.resize(width, height)
+    for fault in out_of_reach(tab, width) { faults.push("at {width}, {fault}") }
+  }
+
+  expect faults == []
+}
+
+test "in the shortest windows, the maker's buttons are large enough to press" {
+  set_time_limit(120s)
+  tab = open_phone(320, 200)
+  for target in ["Stalls", "Make a stall", "7 rows"] { tab.tap(target) }
+  for width in [320, 544, 960] {
+    tab.resize(width, 200)
+    expect tab.bounding_boxes(css(".maker button")).all(box => box.width >= 20.0)
+    expect not tab.overflows_horizontally(css(".maker"))
+    for target in [css("#place-27"), css("#place-0")] {
+      tab.tap(target)
+      expect tab.attribute(target, "aria-pressed") == "true"
+    }
+  }
+}
+
 // This is the height of a line of 12 px type.
 const least_readable_height = 13.5
 
