@@ -6,6 +6,8 @@ Point at a tomato in the bottom row to see its avalanche, and click to pull it. 
 
 On a phone held sideways, the whole pyramid, the orders, the caption, the count of pulls and the three buttons are in view together. The advice and the ripeness key may need scrolling, and on the shortest screens so may the shelf under the counter.
 
+In any window from 320 wide and 200 tall, the orders, the caption and the chalkboard can be read, and every pull and button pressed, by scrolling down if need be. One that's under 512 wide is laid out as an upright phone is.
+
 It's written in Stet, whose pages are experimental. It has only been tried in Chromium.
 
     stet run --watch    # serves the page, and needs Node 22.15 or later
@@ -149,7 +151,7 @@ A flip starts from a copy. That a stall can be copied at all is only tested, and
 - **Made stalls in the browser.** The ticket's eight cases are page tests. So are two tabs that save at once, a full list, full storage, a cancelled check, a beaten target, and that a link goes through Check. A saved stall's solution is replayed as it's read, but whether it's a par is taken on trust from the browser's own storage.
 - **Flipping in the browser.** The ticket's six cases are page tests. So are stalls whose par changes, one that can't be finished, one that Check couldn't tell, an order of over 40 oz, calling a flip off, another tab that lists the stall meanwhile, and the card on ten phones' screens. That the draft and the best scores are left alone is only tested. Flipping with no network was tried by hand, and flipping stall 12 took 0.9 seconds.
 - **How good Check is above four rows.** It finds the par of each of the twelve stalls. Its answers for 21 others are pinned, as are an id and a link, since links that have been sent depend on them. It couldn't tell for 18 of 80 random stalls of seven rows and four orders. Its time was measured by hand.
-- **The page:** the preview, the drawing, the figures, the keys, touch, saving, and fitting the screen. Of the sound, only its switch is tested.
+- **The page:** the preview, the drawing, the figures, the keys, touch, saving, and fitting the screen, which is tried at 27 widths and three heights from 320 by 200 up. Room for a mouse's scrollbar was checked by hand. Of the sound, only its switch is tested.
 
 ## The code
 

@@ -75,7 +75,7 @@ main {
 .caption {
   display: grid;
   place-items: center;
-  height: 3.4rem;
+  min-height: 3.4rem;
 }
 
 .line { grid-area: line }
@@ -103,19 +103,23 @@ main {
     margin-inline: auto;
   }
 
-  /* On a phone held sideways, the stall stands under a slim awning, with all the rest beside it. */
+  /* On a phone held sideways, the stall stands under a slim awning. */
   @media (orientation: landscape) and (height < 32rem) {
     header { padding-block: 0.2rem 0 }
     header::after { height: 10px; mask-image: radial-gradient(24px 9px at 50% 0, #000 97%, transparent) }
     h1 { font-size: 0.95rem }
+    main { padding-top: 0.9rem }
+  }
 
+  /* All the rest is beside it, if there's room. */
+  @media (orientation: landscape) and (height < 32rem) and (width >= 32rem) {
     /* Any narrower and the weights are hard to read, so it's the shelf that goes off the screen. */
     main {
       --stage: max(16rem, min((100dvh - 4.1rem) * 0.87, 45vw));
       grid-template: "scene line" "scene caption" "scene board" 1fr / var(--stage) minmax(0, 38rem);
       align-items: start;
       gap: 0.2rem 0.5rem;
-      padding-block: 0.9rem 0.25rem;
+      padding-bottom: 0.25rem;
     }
 
     .stage { display: contents }
@@ -130,7 +134,8 @@ main {
   nav span { font-size: 0 }
 }
 
-/* On the narrowest phones, the name takes two lines to leave room for the buttons. */
-@media (width < 22.5rem) {
+/* On the narrowest phones, the name takes two lines to leave room for the buttons. A mouse's
+   scrollbar takes some of a window's width too. */
+@media (width < 22.5rem), (pointer: fine) and (width < 24rem) {
   h1 { line-height: 1.05; text-align: center; white-space: normal }
 }

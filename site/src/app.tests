@@ -60,7 +60,7 @@ test "the largest stall is all in view on a phone held sideways" {
 
 // These run from the smallest phone to the widest, and two have lost height to the browser's bars.
 const sideways_phones: List<(Int, Int)> = [
-  (568, 320), (667, 375), (740, 300), (844, 340), (844, 390), (932, 430), (998, 448),
+  (533, 320), (568, 320), (667, 375), (740, 300), (844, 340), (844, 390), (932, 430), (998, 448),
 ]
 
 fn open_phone(width: Int, height: Int) -> BrowserTab {
