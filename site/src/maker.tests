@@ -177,6 +177,25 @@ test "a link that arrives takes the question away with the maker" {
   expect tab.value("Title") == "Little one"
 }
 
+const too_heavy = "This stall can't be copied, since an order is over 40 oz."
+
+test "a daily stall with an order of over 40 oz isn't copied, and the maker says why" {
+  set_time_limit(120s)
+  open_blank_tab().close()  // The clock starts with the first tab.
+  wait(24h * 3098)          // This is 2035-08-24.
+  tab = open_draft("Little one", design_of(little_one, "2g 6r"))
+  for target in ["Close", "Stalls", css("#daily")] { tab.click(target) }
+  expect tab.texts(css(".order")) == ["4 oz green", "8 oz very ripe", "41 oz orange"]
+  open_maker(tab)
+  expect not tab.is_visible(too_heavy)
+  tab.click("Copy the current stall")
+  expect tab.is_visible(too_heavy) and tab.texts(css("dialog h2")) == ["Make a stall"]
+  expect tab.value("Title") == "Little one" and shown(tab) == "4r 5o 3g 2g 6v 1r for 2g 6r"
+  tab.click("Close")
+  pull(tab, [1])
+  expect tab.texts(css("#title, #pulls")) == ["Stall of the day", "1"]
+}
+
 fn copy_stall_12() -> BrowserTab {
   tab = open_tab("/")
   open_stall(tab, 12)
