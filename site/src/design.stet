@@ -33,6 +33,11 @@ pub fn Design.copy_of(stall: Stall) -> Design? {
     design.row_count == rows.size and design.orders == stall.orders
   }
 
+  // A full pyramid of 3 to 7 rows, with 1 to 5 orders, is refused only for an order of over 40 oz.
+  claim if is_full(rows) and 3 <= rows.size <= 7 and 1 <= stall.orders.size <= 5 {
+    (result is none) == stall.orders.any(order => order.weight > 40)
+  }
+
   // The design lists each tomato where it stands.
   claim if result is some(design) and is_triangle(rows) {
     every row in rows { is_listed(row, design.tomatoes) }
@@ -63,6 +68,10 @@ pub fn Design.copy_of(stall: Stall) -> Design? {
 // Each row is one shorter than the one below, as in every stall that can be played.
 spec fn is_triangle(rows: [Row]) -> Bool {
   every height, row in rows { row.size == rows.size - height }
+}
+
+spec fn is_full(rows: [Row]) -> Bool {
+  is_triangle(rows) and every row in rows { every place in row { place is not none } }
 }
 
 spec fn is_listed(row: Row, tomatoes: [Kind]) -> Bool {

@@ -1,10 +1,14 @@
 import json
 import test_tabs { BrowserTab, css, open_blank_tab, open_tab, role, wait }
+import time { Date }
+import ./bookmark { Bookmark }
+import ./daily
 import ./draft { Draft, starter }
 import ./helpers {
-  design_of, enter, little_one, open_draft, open_maker, open_quietly, open_stall, pull, run_check,
-  share_a_center,
+  checked, design_of, enter, little_one, open_draft, open_maker, open_quietly, open_stall,
+  open_with_bookmark, pull, run_check, share_a_center,
 }
+import ./levels
 
 with test_tabs
 
@@ -194,6 +198,26 @@ test "a daily stall with an order of over 40 oz isn't copied, and the maker says
   tab.click("Close")
   pull(tab, [1])
   expect tab.texts(css("#title, #pulls")) == ["Stall of the day", "1"]
+}
+
+test "any kind of stall is either copied, or refused for an order of over 40 oz" {
+  set_time_limit(120s)
+  puzzle = match each("numbered", "made", "2027-03-01", "2035-08-24") {
+    "numbered" => levels.all[each(0..levels.all.size)]
+    "made" => checked("Forty", design_of("8r / 8r 8r / 8r 8r 8r", "40r")).puzzle()
+    date => daily.for_date(Date.parse(date) else never)
+  }
+
+  tab = open_with_bookmark(json.encode(Bookmark { puzzle_id: puzzle.id, made: puzzle.made }))
+  open_maker(tab)
+  tab.click("Copy the current stall")
+  is_refused = puzzle.opening.orders.any(order => order.weight > 40)
+  expect tab.is_visible(too_heavy) == is_refused
+  if is_refused {
+    expect whole_draft(tab) == starter
+  } else {
+    expect whole_draft(tab).design() == Design.copy_of(puzzle.opening)
+  }
 }
 
 fn copy_stall_12() -> BrowserTab {
