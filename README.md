@@ -46,7 +46,7 @@ The brief left these open, and they were decided here:
 
 "Make a stall", in the market, opens your draft: a title of up to 30 characters, a full pyramid of 3 to 7 rows, and 1 to 5 orders of 1 to 40 oz. Choose a tomato in the picture, and then its weight and ripeness. On a keyboard, the arrows choose, 1 to 9 set the weight, and G, O, R and V the ripeness. The draft outlasts a reload.
 
-"Copy the current stall" replaces the draft, title and all, and so it asks first. Declining, or Escape, leaves the draft and Check's answer as they were. It doesn't ask if the draft is just as a new player's is, or if the copy would change nothing.
+"Copy the current stall" replaces the draft, title and all, and so it asks first. Declining, or Escape, leaves the draft and Check's answer as they were. It doesn't ask if the draft is just as a new player's is, or if the copy would change nothing. A daily stall with an order of over 40 oz can't be copied, so the maker says why, asks nothing and keeps the draft.
 
 A double click or tap on an order's × removes only that order.
 
@@ -135,10 +135,11 @@ The proofs cover the functions that work out the game, for every pyramid, line o
 **Copying and flipping**
 
 - A copy of a stall has its orders, and each tomato where it stood.
+- A full pyramid of 3 to 7 rows, with 1 to 5 orders, can be copied unless an order is over 40 oz, and then it can't.
 - Flipping reverses each row and keeps the orders, and flipping again gives back the same pyramid.
 - A flipped title is the first 22 characters and then " flipped". If it already has that ending, the ending is dropped instead.
 
-A flip starts from a copy. That a stall can be copied at all is only tested, and a daily stall with an order of over 40 oz can't be.
+A flip starts from a copy. That the numbered and daily stalls have such a pyramid and that many orders is only tested, and so is asking before a copy replaces the draft.
 
 ## What's only tested
 
@@ -149,6 +150,7 @@ A flip starts from a copy. That a stall can be copied at all is only tested, and
 - **Hints on the page.** Tests follow them to the end, through reloads, Undo, Restart and visits to another stall, and check after each event that the hint on show belongs to the position.
 - **Saved games in the browser.** Writing one, and finding its stall again, are tested by comparing two tabs with a model as they pull, undo, restart, ask for hints, choose stalls, reload and close. A reload while the shared storage is full, and the tab's own isn't, was tried by hand, and a test starts from what that leaves.
 - **Made stalls in the browser.** The ticket's eight cases are page tests. So are two tabs that save at once, a full list, full storage, a cancelled check, a beaten target, and that a link goes through Check. A saved stall's solution is replayed as it's read, but whether it's a par is taken on trust from the browser's own storage.
+- **Keeping the draft.** Each kind of edit is followed by a copy, which has to ask just when there's work to lose. Every order's × is double-clicked and double-tapped, in lines of two to five.
 - **Flipping in the browser.** The ticket's six cases are page tests. So are stalls whose par changes, one that can't be finished, one that Check couldn't tell, an order of over 40 oz, calling a flip off, another tab that lists the stall meanwhile, and the card on ten phones' screens. That the draft and the best scores are left alone is only tested. Flipping with no network was tried by hand, and flipping stall 12 took 0.9 seconds.
 - **How good Check is above four rows.** It finds the par of each of the twelve stalls. Its answers for 21 others are pinned, as are an id and a link, since links that have been sent depend on them. It couldn't tell for 18 of 80 random stalls of seven rows and four orders. Its time was measured by hand.
 - **The page:** the preview, the drawing, the figures, the keys, touch, saving, and fitting the screen, which is tried at 27 widths and three heights from 320 by 200 up. Room for a mouse's scrollbar was checked by hand. Of the sound, only its switch is tested.

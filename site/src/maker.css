@@ -18,6 +18,7 @@ h2 { margin: 0 }
 .naming { display: flex; flex-wrap: wrap; align-items: end; gap: 0.5rem }
 .naming label { flex: 99 1 10rem; min-width: 0 }
 .naming button { flex: auto }
+.refusal { flex-basis: 100%; font-weight: 700; text-wrap: balance }
 .rack { display: grid; gap: 0.4rem }
 .rows { align-items: center }
 .rows b { font-size: 0.9rem }

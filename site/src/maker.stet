@@ -11,13 +11,6 @@ import ./stacker { Stacker, TomatoControls }
 import ./tomato { Ripeness }
 import ./workshop
 
-action copy_current_stall() {
-  skip if running
-
-  design = Design.copy_of(game.puzzle.opening) else panic("every stall keeps to the maker's limits")
-  await workshop.start_from(game.puzzle.title, design)
-}
-
 pub view Maker(on.close) {
   task keep_the_draft { workshop.take_up_draft() }
 
@@ -27,12 +20,7 @@ pub view Maker(on.close) {
       <button class="end" on.click={on.close()}>"Close"</button>
     </div>
     <div class="bench">
-      <div class="naming">
-        <TitleField/>
-        <button on.click={copy_current_stall()}>
-          <Icon name={icons.stamp}/>"Copy the current stall"
-        </button>
-      </div>
+      <div class="naming"><TitleField/><CopyButton/></div>
       <div class="rack"><RowButtons/><Stacker/></div>
       <TomatoControls/>
       <OrderFields/>
@@ -66,6 +54,28 @@ view TitleField() {
       </small>
     }
   </label>
+}
+
+view CopyButton() {
+  var is_refused = false
+
+  action copy_current_stall() {
+    skip if running
+
+    // A daily stall can have a heavier order than a made one may.
+    copied = Design.copy_of(game.puzzle.opening)
+    @is_refused = copied is none
+    if copied is some(design) { await workshop.start_from(game.puzzle.title, design) }
+  }
+
+  <button on.click={copy_current_stall()}>
+    <Icon name={icons.stamp}/>"Copy the current stall"
+  </button>
+  if @is_refused {
+    <small class="danger refusal" role="alert">
+      "This stall can't be copied, since an order is over {most_ounces} oz."
+    </small>
+  }
 }
 
 view RowButtons() {
