@@ -164,7 +164,7 @@ test "in the shortest windows, the maker's buttons are large enough to press" {
   for target in ["Stalls", "Make a stall", "7 rows"] { tab.tap(target) }
   for width in [320, 544, 960] {
     tab.resize(width, 200)
-    expect tab.bounding_boxes(css(".maker button")).all(box => box.width >= 20.0)
+    expect tab.bounding_boxes(css(".maker button")).all(box => box.width >= 24.0)
     expect not tab.overflows_horizontally(css(".maker"))
     for target in [css("#place-27"), css("#place-0")] {
       tab.tap(target)

@@ -47,11 +47,12 @@ h2 { margin: 0 }
 
 /* With room beside it, the pyramid stays in view while the rest scrolls. */
 @media (width >= 44rem), (orientation: landscape) and (width >= 34rem) {
-  .bench { grid-template: repeat(3, auto) 1fr / minmax(0, min(50%, max(11rem, 100dvh - 7rem))) minmax(0, 1fr) }
+  .bench { grid-template: repeat(3, auto) 1fr / minmax(0, min(50%, 100dvh - 7rem)) minmax(0, 1fr) }
   .rack { position: sticky; top: 0; grid-area: 1 / 1 / -1 }
 
-  /* It's then taller than the window, and has to scroll too. */
+  /* A pyramid that fitted so short a window would be too small to press, so it scrolls too. */
   @media (height < 18rem) {
+    .bench { grid-template-columns: 14rem minmax(0, 1fr) }
     .rack { position: static }
   }
 }
