@@ -22,6 +22,7 @@ It's written in Stet, whose pages are experimental. It has only been tried in Ch
 - **Earlier days' stalls aren't offered.** An unfinished one can be played past midnight, but once you leave it the market has only today's.
 - **A pen pulls at one tap.** It's treated as a mouse, so one that can't hover gets no preview.
 - **A score may not outlast a crash.** A browser that's killed just after a game can lose it.
+- **Full storage hides a game from other tabs.** The page says that it couldn't be saved, and its own tab keeps it. But once another tab has saved anything, choosing that stall goes back to what was saved there.
 
 ## The rules
 
@@ -68,7 +69,7 @@ The ticket left these open, and they were decided here:
 - A *character* is a Unicode code point, so 🍅 is one and a flag is two. Thirty of the longest emoji wouldn't fit in a link. A longer title can be typed, but not saved or shared.
 - A link holds only the title, the pyramid and the orders. The browser that opens it runs Check for itself, unless it has listed that stall already.
 - A link to a stall that you've listed opens it under your title for it.
-- Each tab has its own draft, and a new tab takes up the latest.
+- Each tab has its own draft, and a new tab takes up the latest. A copy asks only about its own tab's draft.
 - Rows come and go at the bottom of the pyramid, and one that's taken away comes back as it was. So work in such a row is still work, and a copy asks first.
 - Sharing a draft doesn't save it. While the list is full, a draft can still be played and shared, and a listed stall renamed.
 - A removed stall keeps its game and its promises too. If it's the one that you're playing, you play on.
@@ -113,7 +114,7 @@ The proofs cover the functions that work out the game, for every pyramid, line o
 - Your game is always what its pulls would give from the stall's start, even after Undo or taking up a saved game.
 - A saved game gives back the same position, and every way to finish that hints have offered. Saving one changes no other stall's game, and drops no way that was saved before.
 - Saving a hint's promise changes no stall's saved game, and drops no earlier promise.
-- Choosing a stall gives its saved game and promises, whatever the tab was showing, or starts over if that game was finished. It changes no other stall's game. That only a move saves over a game is only tested.
+- Choosing a stall gives its saved game and promises, whatever the tab was showing, or starts over if that game was finished. It changes no other stall's game. That the page saves over a game only for a pull, Undo or Restart that changed it is only tested.
 
 **Hints and warnings**
 
@@ -151,7 +152,7 @@ A flip starts from a copy. That the numbered and daily stalls have such a pyrami
 - **Saved games in the browser.** Writing one, and finding its stall again, are tested by comparing two tabs with a model as they pull, undo, restart, ask for hints, choose stalls, reload and close. A reload while the shared storage is full, and the tab's own isn't, was tried by hand, and a test starts from what that leaves.
 - **Made stalls in the browser.** The ticket's eight cases are page tests. So are two tabs that save at once, a full list, full storage, a cancelled check, a beaten target, and that a link goes through Check. A saved stall's solution is replayed as it's read, but whether it's a par is taken on trust from the browser's own storage.
 - **Keeping the draft.** Each kind of edit is followed by a copy, which has to ask just when there's work to lose. Every order's × is double-clicked and double-tapped, in lines of two to five.
-- **Flipping in the browser.** The ticket's six cases are page tests. So are stalls whose par changes, one that can't be finished, one that Check couldn't tell, an order of over 40 oz, calling a flip off, another tab that lists the stall meanwhile, and the card on ten phones' screens. That the draft and the best scores are left alone is only tested. Flipping with no network was tried by hand, and flipping stall 12 took 0.9 seconds.
+- **Flipping in the browser.** The ticket's six cases are page tests. So are stalls whose par changes, one that can't be finished, one that Check couldn't tell, an order of over 40 oz, calling a flip off, another tab that lists the stall meanwhile, and the card on eleven phones' screens. That the draft and the best scores are left alone is only tested. Flipping with no network was tried by hand, and flipping stall 12 took 0.9 seconds.
 - **How good Check is above four rows.** It finds the par of each of the twelve stalls. Its answers for 21 others are pinned, as are an id and a link, since links that have been sent depend on them. It couldn't tell for 18 of 80 random stalls of seven rows and four orders. Its time was measured by hand.
 - **The page:** the preview, the drawing, the figures, the keys, touch, saving, and fitting the screen, which is tried at 27 widths and three heights from 320 by 200 up. Room for a mouse's scrollbar was checked by hand. Of the sound, only its switch is tested.
 

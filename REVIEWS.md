@@ -1,5 +1,7 @@
 # Reviews
 
+The four bugs below have since been fixed. Copying now asks before it replaces a draft, and a hint or an idle Restart no longer wipes a newer game. The other points stand.
+
 ## 2027-01-08, of 9b927c8
 
 Rows run from the peak down, and pulls are numbered as on the page. Everything was seen in Chromium, on the released site, unless it says otherwise.
