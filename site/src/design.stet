@@ -71,7 +71,9 @@ spec fn is_triangle(rows: [Row]) -> Bool {
 }
 
 spec fn is_full(rows: [Row]) -> Bool {
-  is_triangle(rows) and every row in rows { every place in row { place is not none } }
+  is_triangle(rows) and every row in rows {
+    every place in row { place is not none }
+  }
 }
 
 spec fn is_listed(row: Row, tomatoes: [Kind]) -> Bool {

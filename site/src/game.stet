@@ -24,8 +24,8 @@ var attempt = take_up(@tab_bookmark.found else @bookmark.value)
 pub live puzzle = @attempt.puzzle
 pub live stall = @attempt.stall
 
-// A tab's own storage can have room when the rest is full. If this tab's last move couldn't be saved
-// for the others, this is the text that it failed to replace.
+// A tab's own storage can have room when the rest is full. If this tab's last move couldn't be
+// saved for the others, this is the text that it failed to replace.
 live unreplaced = storage.slot<Text?>("tab-unreplaced", none, area: :tab)
 
 // The column whose pull is being previewed.
@@ -141,7 +141,7 @@ fn clear_marks() {
   @shown_hint = none
 }
 
-// This replaces whatever any tab played at the stall, so it's only for a move that changed the game.
+// This replaces whatever any tab played there, so it's only for a move that changed the game.
 fn save_move(played: Attempt) {
   @bookmark.change(it => it.mark(played))
   @unreplaced.set(if @bookmark.has_failed { stored_bookmark() } else { none })
