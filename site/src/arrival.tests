@@ -2,7 +2,7 @@ import test_tabs { BrowserTab, css, open_tab, wait }
 import ./design { Design }
 import ./helpers {
   all_stored, design_of, fill_the_list, little_one, open_draft, open_maker, open_quietly,
-  open_stall, pull, save_draft, tiles, too_hard,
+  open_stall, pull, run_check, save_draft, tiles, too_hard,
 }
 import ./link { Shared }
 import ./made { Title }
@@ -60,10 +60,40 @@ test "a link that's cut short or wouldn't pass Check gets a message, and changes
   expect playing(tab) == ["Top shelf", "2"] and tiles(tab) == [("Filler 0", 0)]
 }
 
+test "each link that can't be used gives its own reason" {
+  set_time_limit(120s)
+  (hex, reason) = each(
+    (
+      "045a6fc3ab030212150c081b0608",
+      "It has been cut short or changed. Ask for it to be sent again.",
+    ),
+    ("00030112150c081b061c", "Its stall can't be finished."),
+    (
+      "000704050a261e091f0b2705271e090f0c21140714191118060d220c210f161f09173b",
+      "There's no telling whether its stall can be finished.",
+    ),
+  )
+
+  tab = open_tab("/#stall={hex}")
+  wait(1s)
+  expect tab.texts(css("dialog h2, dialog p")) == ["This link can't be used", reason]
+}
+
 test "a link doesn't rename a stall" {
   set_time_limit(120s)
   save_draft(open_draft("Mine", design_of(little_one, "2g 6r")))
   tab = open_tab(little_link("Theirs"))
+  wait(1s)
+  expect playing(tab) == ["Mine", "0"] and tiles(tab) == [("Mine", 0)]
+}
+
+test "a link doesn't rename a stall that another tab lists during its check" {
+  set_time_limit(120s)
+  maker = open_draft("Mine", design_of(little_one, "2g 6r"))
+  _ = run_check(maker)
+  tab = open_tab("/#stall=045a6fc3ab030212150c081b06081a")
+  maker.click("Save")
+  expect tab.is_visible("Checking it…")
   wait(1s)
   expect playing(tab) == ["Mine", "0"] and tiles(tab) == [("Mine", 0)]
 }

@@ -19,6 +19,35 @@ test "a reload carries on from the same place, and Undo still works" {
   expect tab.texts(css("#scale, #pulls")) == ["0 of 5 oz", "1"]
 }
 
+// Players' browsers hold texts like this one. If this fails, take back the change to the layout.
+const written_in_january_2027 =
+  `{"puzzle_id":"made-030212150c081b06081a","pulls":[0],"promised":[],"others":{`
+    + `"sauce":{"pulls":[1],"promised":[]},`
+    + `"harvest-festival":{"pulls":[0,1,2,4],"promised":[[0,1,2,4,6,2,1,6,6,6,5,4,4,4,5]]}},`
+    + `"made":{"title":"Zoë","design":{"row_count":3,"tomatoes":[{"weight":4,"ripeness":"red"},`
+    + `{"weight":5,"ripeness":"orange"},{"weight":3,"ripeness":"green"},`
+    + `{"weight":2,"ripeness":"green"},{"weight":6,"ripeness":"very_ripe"},`
+    + `{"weight":1,"ripeness":"red"}],`
+    + `"orders":[{"weight":2,"ripeness":"green"},{"weight":6,"ripeness":"red"}]},`
+    + `"solution":[0,0,2],"is_par":true}}`
+
+test "a bookmark that's already in a browser opens with its made stall, games and promises" {
+  set_time_limit(120s)
+  tab = open_with_bookmark(written_in_january_2027)
+  expect tab.texts(css("#title, dt, dd")) == ["Zoë", "Pulls", "1", "Par", "3"]
+  expect tab.stored(:local, "bookmark") == written_in_january_2027
+  open_stall(tab, 3)
+  expect tab.texts(css("#pulls")) == ["1"]
+  open_stall(tab, 12)
+  tab.click("Hint")
+  expect tab.texts(css("#pulls")) == ["4"]
+  expect caption(tab) == "Pull number 7, the 2 oz red. You can finish in 15 pulls."
+}
+
+test "a bookmark is written just as an older page would write it" {
+  expect json.encode(json.decode<Bookmark>(written_in_january_2027)) == written_in_january_2027
+}
+
 test "an earlier day's stall can still be finished" {
   tab = open_with_bookmark(`{"puzzle_id":"2027-02-27","pulls":[0]}`)
   expect tab.has_text(css(".chalkboard"), "2027-02-27") and tab.texts(css("#pulls")) == ["1"]
@@ -128,6 +157,19 @@ test "while the browser's storage is full, choosing the stall on show keeps its 
   pull(tab, [2, 3])
   open_stall(tab, 12)
   expect tab.texts(css("#pulls")) == ["2"]
+}
+
+test "pulls that couldn't be saved are saved with the next one, once there's room" {
+  tab = open_quietly("/")
+  open_stall(tab, 12)
+  pull(tab, [2])
+  tab.set_storage_full(true)
+  expect not tab.has_text(css("body"), "couldn't be saved")
+  pull(tab, [3, 5])
+  expect tab.has_text(css("body"), "couldn't be saved")
+  tab.set_storage_full(false)
+  pull(tab, [7])
+  expect open_tab("/").texts(css("#title, #pulls")) == ["Harvest festival", "4"]
 }
 
 // A test can't fill the shared storage and leave room in the tab's, so this stores what that

@@ -45,3 +45,16 @@ test "a check that's cancelled, or overtaken by a change, gives no answer" {
   wait(20s)
   expect is_unchecked(tab)
 }
+
+test "the board says that a stall was saved only until its title changes" {
+  set_time_limit(120s)
+  tab = open_draft("Little one", design_of(little_one, "2g 6r"))
+  _ = run_check(tab)
+  tab.click("Save")
+  expect tab.texts(css("#answer")) == ["Par 3. Saved in My stalls."]
+  tab.type("Title", "a".repeat(31))
+  expect tab.texts(css("#answer")) == ["Par 3. Shorten the title to save, play or share it."]
+  expect tab.is_disabled("Save")
+  tab.type("Title", "Short")
+  expect tab.texts(css("#answer")) == ["Par 3. No shorter way exists."] and tab.is_enabled("Save")
+}

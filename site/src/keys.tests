@@ -41,3 +41,13 @@ test "keys don't reach the game through a dialog" {
   tab.click("Close")
   expect tab.texts(css("#pulls")) == ["0"]
 }
+
+test "with no pulls to take back, Undo's key leaves a hint on show, and Restart's clears it" {
+  tab = open_tab("/")
+  for key in ["h", "z"] { tab.press(key) }
+  expect tab.count(css(".hinted")) == 1
+  expect caption(tab) == "Pull number 1, the 3 oz red. You can make par."
+  tab.press("r")
+  expect tab.count(css(".hinted")) == 0
+  expect caption(tab) == "Mei wants 7 oz of red. Pull from the bottom row."
+}

@@ -118,6 +118,19 @@ test "the list holds 50, and then says that it's full, drops nothing and can sti
   expect tiles(other) == List.filled_by(49, i => ("Filler {i}", 0)) + [("Renamed", 0)]
 }
 
+test "the market counts the made stalls, and says what the list is for while it's empty" {
+  set_time_limit(120s)
+  (count, words) = each(
+    (0, "0 of 50 / Stalls that you make, or that friends send you, are kept here."),
+    (50, "50 of 50. The list is full."),
+  )
+
+  tab = open_quietly("/")
+  fill_the_list(tab, count)
+  tab.click("Stalls")
+  expect tab.texts(css("#listed, .mine p")).join(" / ") == words
+}
+
 test "a stall that the browser wouldn't keep isn't called saved" {
   tab = open_draft("", design_of(little_one, "2g"))
   _ = run_check(tab)

@@ -22,11 +22,12 @@ test "a longer game earns fewer stars, and doesn't replace a better score" {
   pull(tab, [1, 4, 2, 5, 4])
   wait(2s)
   expect tab.is_visible("You filled every bag in 5 pulls. It can be done in 4.")
-  expect tab.count(css(".result .earned")) == 2
+  expect tab.count(css(".result .earned")) == 2 and tab.texts(css("#praise")) == ["Molto bene!"]
   tab.click("Play again")
   pull(tab, [1, 4, 2, 5, 5, 3, 4])
   wait(2s)
   expect tab.count(css(".result .earned")) == 1
+  expect tab.texts(css("#praise")) == ["Everyone is served"]
   tab.press("escape")
   expect tab.texts(css("#pulls, #par, #best")) == ["7", "4", "5"]
 }
