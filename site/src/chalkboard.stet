@@ -3,6 +3,7 @@ import icons { Icon }
 import ./fruit { Swatch }
 import ./game
 import ./levels
+import ./progress
 import ./tomato { Ripeness }
 
 pub view Chalkboard() {
@@ -24,7 +25,7 @@ pub view Chalkboard() {
         </dt>
         <dd id="par">"{game.puzzle.par()}"</dd>
       </div>
-      if game.scores.best.get(game.puzzle.id) is some(best) {
+      if progress.scores.best.get(game.puzzle.id) is some(best) {
         <div><dt>"Best"</dt><dd id="best">"{best}"</dd></div>
       }
     </dl>

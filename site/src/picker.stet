@@ -10,6 +10,7 @@ import ./game
 import ./levels
 import ./made { Made }
 import ./my_stalls
+import ./progress
 import ./puzzle { Puzzle }
 import ./rating { Rating }
 import ./share { Share }
@@ -18,7 +19,7 @@ fn today() -> time.Date { locale.local_date(Clock.now()) else time.date(Clock.no
 
 pub view Picker(on.close, on.make) {
   var todays_id = daily.id_for(today())
-  live earned = levels.all.sum(level => game.scores.stars_for(level))
+  live earned = levels.all.sum(level => progress.scores.stars_for(level))
 
   fn choose(puzzle: Puzzle) {
     game.open(puzzle)
@@ -36,7 +37,7 @@ pub view Picker(on.close, on.make) {
       <Icon name={icons.sunrise}/>
       <span>"Stall of the day"</span>
       <small>
-        if game.scores.best.get(@todays_id) is some(best) {
+        if progress.scores.best.get(@todays_id) is some(best) {
           "Done in {best} pulls"
         } else {
           "New today"
@@ -81,7 +82,7 @@ view Tile(puzzle: Puzzle, name: Str, ...button) {
   <button class="plain tile" aria-current={if puzzle.id == game.puzzle.id { "true" }} ...>
     <Diagram class="thumbnail" pyramid={puzzle.opening.pyramid}/>
     <span class="name">{name}</span>
-    <Rating stars={game.scores.stars_for(puzzle)}/>
+    <Rating stars={progress.scores.stars_for(puzzle)}/>
   </button>
 }
 
