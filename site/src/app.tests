@@ -1,6 +1,6 @@
 import json
 import test_tabs { BoundingBox, BrowserTab, css, open_blank_tab, open_tab, wait }
-import ./bookmark { Bookmark }
+import ./bookmark { Bookmark, Written }
 import ./helpers { checked, design_of, open_stall }
 import ./levels
 import ./made { Made }
@@ -235,7 +235,7 @@ test "the card's buttons fit any phone, stay still during a flip's check, and fi
   (width, height) = phones[each(0..phones.size)]
   design = design_of("8v / 4o 4g / 6v 9v 8v", "4g")
   made = Made { ..checked("", design), is_par: false }
-  bookmark = Bookmark { puzzle_id: design.id(), pulls: made.solution, made }
+  bookmark = Written { puzzle_id: design.id(), pulls: made.solution, made }
   tab = open_phone(width, height)
   tab.store(:tab, "tab-bookmark", json.encode(bookmark))
   tab.reload()

@@ -12,27 +12,24 @@ import ./puzzle { Puzzle }
 pub data Place { pulls: List<Int> = [], promised: List<List<Int>> = [] }
 Place is Json
 
-// The puzzle that was played last and the place in it, and then the other puzzles' places, by id.
 pub data Bookmark {
+  // The puzzle that was played last. If that's a made stall, it's kept here whole, since it may not
+  // be in My stalls.
   puzzle_id: Text = "",
-  pulls: List<Int> = [],
-  promised: List<List<Int>> = [],
-  others: Map<Text, Place> = Map(),
-  // If the last puzzle was a made stall, it's kept here whole, since it may not be in My stalls.
   made: Made? = none,
+  // The player's place in each puzzle, by its id.
+  places: Map<Text, Place> = Map(),
 }
 
 Bookmark is Json
 
-fn Bookmark.place_in(self, puzzle_id: Str) -> Place {
-  if puzzle_id == @puzzle_id { return Place { pulls: @pulls, promised: @promised } }
-  @others.get(puzzle_id) else Place {}
-}
+fn Bookmark.place_in(self, puzzle_id: Str) -> Place { @places.get(puzzle_id) else Place {} }
 
 fn Place.promising(self, routes: [List<Int>]) -> Place {
   Place { ..self, promised: @promised + routes.filter(route => not @promised.has(route)) }
 }
 
+// Makes this the latest game, at its puzzle and of all.
 pub fn Bookmark.mark(edit self, attempt: Attempt) {
   spec before = old self
   claim @puzzle_id == attempt.puzzle.id and @made == attempt.puzzle.made
@@ -48,15 +45,15 @@ pub fn Bookmark.mark(edit self, attempt: Attempt) {
   }
 
   claim every id: Text { id == @puzzle_id or @place_in(id) == before.place_in(id) }
-  claim before.place_in(@puzzle_id).promised.is_prefix_of(@promised)
+  claim before.place_in(@puzzle_id).promised.is_prefix_of(@place_in(@puzzle_id).promised)
 
-  known = @place_in(attempt.puzzle.id)
-  @others[@puzzle_id] = Place { pulls: @pulls, promised: @promised }
-  @others.retain((id, place) => id != attempt.puzzle.id and place != Place {})
+  known = @place_in(attempt.puzzle.id).promising(attempt.promised)
   @puzzle_id = attempt.puzzle.id
   @made = attempt.puzzle.made
-  @pulls = attempt.stall.pulls
-  @promised = known.promising(attempt.promised).promised
+
+  // The latest place goes last, and an empty one isn't worth its room.
+  @places.retain((id, place) => id != attempt.puzzle.id and place != Place {})
+  @places[@puzzle_id] = Place { ..known, pulls: attempt.stall.pulls }
 }
 
 // Asking for a hint isn't playing, so this leaves alone a game that another tab has played since.
@@ -71,9 +68,7 @@ pub fn Bookmark.keep_promises(edit self, attempt: Attempt) {
       and before.place_in(id).promised.is_prefix_of(@place_in(id).promised)
   }
 
-  id = attempt.puzzle.id
-  place = @place_in(id).promising(attempt.promised)
-  if id == @puzzle_id { @promised = place.promised } else { @others[id] = place }
+  @places[attempt.puzzle.id] = @place_in(attempt.puzzle.id).promising(attempt.promised)
 }
 
 // Gives the game to play at the chosen puzzle, in a tab that's showing this one.
@@ -101,13 +96,12 @@ pub fn Bookmark.choose(edit self, chosen: Puzzle, shown: Attempt) -> Attempt {
 
   @keep_promises(shown)
   var attempt = @resume(chosen)
-  if attempt.stall.is_finished() {
-    attempt.rewind_to(0)
-  } else if attempt.is_same_game(shown) {
-    return attempt
-  }
+  starts_over = attempt.stall.is_finished()
+  if starts_over { attempt.rewind_to(0) }
 
-  @mark(attempt)
+  // Choosing the very game on show changes nothing here, so it mustn't take the place of another
+  // tab's stall as the one that a new tab opens.
+  if starts_over or not attempt.is_same_game(shown) { @mark(attempt) }
   attempt
 }
 
@@ -121,6 +115,41 @@ pub fn Bookmark.puzzle(self) -> Puzzle {
 pub fn Bookmark.resume(self, puzzle: Puzzle) -> Attempt {
   place = @place_in(puzzle.id)
   Attempt.resume(puzzle, place.pulls, place.promised)
+}
+
+// How a bookmark is laid out in the browser's storage. The last puzzle's place stands apart, since
+// the page once saved no other, and what it wrote then still has to open.
+pub data Written {
+  puzzle_id: Text = "",
+  pulls: List<Int> = [],
+  promised: List<List<Int>> = [],
+  others: Map<Text, Place> = Map(),
+  made: Made? = none,
+}
+
+Written is Json
+
+pub Bookmark is StandIn {
+  fn stand_in(self) -> Written {
+    Place { pulls, promised } = @place_in(@puzzle_id)
+    var others = copy @places
+    others.retain((id, _) => id != @puzzle_id)
+    Written { puzzle_id: @puzzle_id, pulls, promised, others, made: @made }
+  }
+
+  fn from_stand_in(take written: Written) -> Bookmark? {
+    Written { puzzle_id, pulls, promised, others, made } = take written
+    var places = others
+    places[puzzle_id] = Place { pulls, promised }
+    Bookmark { puzzle_id, made, places }
+  }
+}
+
+pub proof fn loses_nothing_in_writing(bookmark: Bookmark) {
+  claim Bookmark.from_stand_in(bookmark.stand_in()) is some(back)
+    and back.puzzle_id == bookmark.puzzle_id
+    and back.made == bookmark.made
+    and every id: Text { back.place_in(id) == bookmark.place_in(id) }
 }
 
 // A made stall shares no game or score with a numbered or a daily one.

@@ -1,7 +1,7 @@
 import json
 import test_tabs { BrowserTab, css, wait }
 import time { Date }
-import ./bookmark { Bookmark }
+import ./bookmark { Written }
 import ./daily
 import ./helpers {
   all_stored, checked, choose_tile, design_of, fill_the_list, little_one, open_draft, open_maker,
@@ -38,7 +38,7 @@ fn make_and_play(title: Str, pyramid: Str, orders: Str) -> BrowserTab {
 
 fn open_card(puzzle: Puzzle) -> BrowserTab {
   tab = open_quietly("/")
-  bookmark = Bookmark { puzzle_id: puzzle.id, pulls: puzzle.solution, made: puzzle.made }
+  bookmark = Written { puzzle_id: puzzle.id, pulls: puzzle.solution, made: puzzle.made }
   tab.store(:tab, "tab-bookmark", json.encode(bookmark))
   tab.reload()
   wait(2s)
