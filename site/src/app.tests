@@ -1,9 +1,10 @@
 import json
 import test_tabs { BoundingBox, BrowserTab, css, open_blank_tab, open_tab, wait }
 import ./bookmark { Bookmark, Written }
-import ./helpers { checked, design_of, open_stall }
+import ./drivers { open_stall }
 import ./levels
 import ./made { Made }
+import ./samples { checked, design_of }
 
 with test_tabs
 

@@ -1,11 +1,12 @@
 import test_tabs { BrowserTab, css, open_tab, wait }
 import ./design { Design }
-import ./helpers {
-  all_stored, design_of, fill_the_list, little_one, open_draft, open_maker, open_quietly,
-  open_stall, pull, run_check, save_draft, tiles, too_hard,
+import ./drivers {
+  all_stored, fill_the_list, open_draft, open_maker, open_quietly, open_stall, pull, run_check,
+  save_draft, tiles,
 }
 import ./link { Shared }
 import ./made { Title }
+import ./samples { design_of, little_one, too_hard }
 
 with test_tabs
 

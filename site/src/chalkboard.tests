@@ -1,5 +1,5 @@
 import test_tabs { css, open_tab }
-import ./helpers { caption, pull }
+import ./drivers { caption, pull }
 
 with test_tabs
 

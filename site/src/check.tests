@@ -1,6 +1,8 @@
 import random
-import ./helpers { beatable, design_of, fewest_pulls, little_one, random_design, too_hard }
+import ./generators { random_design }
 import ./levels
+import ./plain_search { fewest_pulls }
+import ./samples { beatable, design_of, little_one, too_hard }
 
 fn answer(design: Design) -> Text {
   match check("", design) {

@@ -1,5 +1,6 @@
 import test_tabs { BrowserTab, css, role, wait }
-import ./helpers { beatable, design_of, little_one, open_draft, run_check, too_hard }
+import ./drivers { open_draft, run_check }
+import ./samples { beatable, design_of, little_one, too_hard }
 
 with test_tabs
 

@@ -1,5 +1,6 @@
 import test_tabs { css, open_tab, wait }
-import ./helpers { fingerprint, open_with_bookmark, pull }
+import ./drivers { open_with_bookmark, pull }
+import ./samples { fingerprint }
 
 // This is the day on which a page test's clock starts.
 const today = Date { year: 2027, month: 3, day: 1 }

@@ -1,8 +1,9 @@
 import random
 import time { Date }
 import ./daily
-import ./helpers { design_of, little_one, random_design, stall_after }
+import ./generators { random_design }
 import ./levels
+import ./samples { design_of, little_one, stall_after }
 import ./wording
 
 test "a design opens with each tomato in its place" {

@@ -3,12 +3,13 @@ import test_tabs { BrowserTab, css, wait }
 import time { Date }
 import ./bookmark { Written }
 import ./daily
-import ./helpers {
-  all_stored, checked, choose_tile, design_of, fill_the_list, little_one, open_draft, open_maker,
-  open_quietly, open_stall, pull, run_check, stall_after, tiles,
+import ./drivers {
+  all_stored, choose_tile, fill_the_list, open_draft, open_maker, open_quietly, open_stall, pull,
+  run_check, tiles,
 }
 import ./levels
 import ./puzzle { Puzzle }
+import ./samples { checked, design_of, little_one, stall_after }
 import ./wording
 
 with test_tabs

@@ -1,5 +1,5 @@
 import test_tabs { BrowserTab, css, open_tab }
-import ./helpers { caption, open_stall, pull }
+import ./drivers { caption, open_stall, pull }
 import ./levels
 
 test "after any first pull, following the hints finishes in the pulls that they promise" {

@@ -1,5 +1,5 @@
 import test_tabs { css, open_tab }
-import ./helpers { caption, open_with_bookmark }
+import ./drivers { caption, open_with_bookmark }
 
 with test_tabs
 

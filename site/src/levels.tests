@@ -1,4 +1,4 @@
-import ./helpers { fingerprint }
+import ./samples { fingerprint }
 import ./solver
 
 test "each stall's solution serves everyone" {

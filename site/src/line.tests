@@ -1,5 +1,5 @@
 import test_tabs { css, open_tab }
-import ./helpers { pull }
+import ./drivers { pull }
 
 test "the line shows each order, whose turn it is, and what was sold" with test_tabs {
   tab = open_tab("/")

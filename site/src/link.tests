@@ -1,5 +1,6 @@
 import random
-import ./helpers { design_of, little_one, random_design }
+import ./generators { random_design }
+import ./samples { design_of, little_one }
 
 test "a link that has been sent still opens" {
   shared = Shared { title: "Zoë", design: design_of(little_one, "2g 6r") }

@@ -1,9 +1,8 @@
 import json
 import test_tabs { BrowserTab, css, wait }
 import ./bookmark { Bookmark }
-import ./helpers {
-  beatable, caption, checked, design_of, little_one, open_with_bookmark, pull, shortcut,
-}
+import ./drivers { caption, open_with_bookmark, pull }
+import ./samples { beatable, checked, design_of, little_one, shortcut }
 
 with test_tabs
 

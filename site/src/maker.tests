@@ -4,11 +4,12 @@ import time { Date }
 import ./bookmark { Bookmark }
 import ./daily
 import ./draft { Draft, starter }
-import ./helpers {
-  checked, design_of, enter, little_one, open_draft, open_maker, open_quietly, open_stall,
-  open_with_bookmark, pull, run_check, share_a_center,
+import ./drivers {
+  enter, open_draft, open_maker, open_quietly, open_stall, open_with_bookmark, pull, run_check,
+  share_a_center,
 }
 import ./levels
+import ./samples { checked, design_of, little_one }
 
 with test_tabs
 

@@ -1,8 +1,9 @@
 import test_tabs { BrowserTab, css, wait }
-import ./helpers {
-  choose_tile, design_of, enter, fill_the_list, little_one, open_draft, open_maker, open_quietly,
-  open_stall, pull, run_check, save_draft, tiles,
+import ./drivers {
+  choose_tile, enter, fill_the_list, open_draft, open_maker, open_quietly, open_stall, pull,
+  run_check, save_draft, tiles,
 }
+import ./samples { design_of, little_one }
 
 with test_tabs
 

@@ -1,5 +1,5 @@
 import test_tabs { BrowserTab, css, open_blank_tab, open_tab }
-import ./helpers { caption, open_stall, pull, share_a_center }
+import ./drivers { caption, open_stall, pull, share_a_center }
 
 with test_tabs
 

@@ -2,7 +2,7 @@ import json
 import random { Rng }
 import test_tabs { BrowserTab, css, open_blank_tab, open_tab }
 import ./bookmark { written_in_january_2027 }
-import ./helpers { caption, open_quietly, open_stall, open_with_bookmark, pull }
+import ./drivers { caption, open_quietly, open_stall, open_with_bookmark, pull }
 import ./levels
 import ./stall { Stall }
 import ./wording

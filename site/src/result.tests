@@ -1,5 +1,5 @@
 import test_tabs { css, open_tab, wait }
-import ./helpers { open_stall, open_with_bookmark, pull }
+import ./drivers { open_stall, open_with_bookmark, pull }
 
 with test_tabs
 

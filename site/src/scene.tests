@@ -1,5 +1,5 @@
 import test_tabs { BrowserTab, css, open_tab }
-import ./helpers { pull, share_a_center }
+import ./drivers { pull, share_a_center }
 
 with test_tabs
 

@@ -1,5 +1,5 @@
 import test_tabs { css, open_tab }
-import ./helpers { open_stall, pull }
+import ./drivers { open_stall, pull }
 
 test "finishing a stall sets its own best score, and no other" with test_tabs {
   tab = open_tab("/")

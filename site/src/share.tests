@@ -1,5 +1,6 @@
 import test_tabs { BrowserTab, css, open_tab, wait }
-import ./helpers { design_of, little_one, open_draft, run_check, save_draft, tiles }
+import ./drivers { open_draft, run_check, save_draft, tiles }
+import ./samples { design_of, little_one }
 
 with test_tabs
 

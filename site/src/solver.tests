@@ -1,5 +1,7 @@
 import random
-import ./helpers { fewest_pulls, stall_after, stall_with_a_way }
+import ./generators { stall_with_a_way }
+import ./plain_search { fewest_pulls }
+import ./samples { stall_after }
 import ./tomato { Ripeness }
 
 const no_limit = 1_000_000

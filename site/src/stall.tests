@@ -1,4 +1,4 @@
-import ./helpers { stall_after }
+import ./samples { stall_after }
 
 const small = "1g / 5r 4o / 2r 3r 6g"
 
