@@ -1,9 +1,8 @@
-import json
-import test_tabs { BoundingBox, BrowserTab, css, open_blank_tab, open_tab, wait }
-import ./bookmark { Bookmark, Written }
-import ./drivers { open_stall }
+import test_tabs { BoundingBox, BrowserTab, css, open_tab, wait }
+import ./drivers { bookmark_at, open_game, open_phone, open_stall }
 import ./levels
 import ./made { Made }
+import ./puzzle { Puzzle }
 import ./samples { checked, design_of }
 
 with test_tabs
@@ -64,15 +63,6 @@ const sideways_phones: List<(Int, Int)> = [
   (533, 320), (568, 320), (667, 375), (740, 300), (844, 340), (844, 390), (932, 430), (998, 448),
 ]
 
-fn open_phone(width: Int, height: Int) -> BrowserTab {
-  tab = open_blank_tab()
-  tab.add_touch_screen()
-  tab.set_reduced_motion(true)
-  tab.resize(width, height)
-  tab.visit("/")
-  tab
-}
-
 test "the sound can be turned off on the narrowest phone" {
   expect is_on_screen(open_phone(320, 568).bounding_box("Sound"), 320, 568)
 }
@@ -131,14 +121,15 @@ test "in a small window, all can be read, and every button pressed" {
   expect tab.count(css("#pull-2.hinted")) == 1 and out_of_reach(tab, width) == []
 }
 
-// It has the wordiest title, orders and scores, and pull 1 has the longest caption.
-fn open_wordiest_stall(tab: BrowserTab) {
-  pyramid = "9v / 9v 9v / 9r 9v 9v / 9r 9v 9v 9v / 1g 9v 9v 9v 9v"
-  design = design_of(pyramid, "18v 18v 18v 18v 18v")
-  made = Made { ..checked("W".repeat(30), design), is_par: false }
-  tab.store(:tab, "tab-bookmark", json.encode(Bookmark { puzzle_id: design.id(), made }))
-  tab.store(:local, "scores", `{"best":{"` + design.id() + `":10}}`)
-  tab.reload()
+// It has the wordiest title and orders, and a target.
+fn wordiest(pyramid: Str) -> Puzzle {
+  made = checked("W".repeat(30), design_of(pyramid, "18v 18v 18v 18v 18v"))
+  Made { ..made, is_par: false }.puzzle()
+}
+
+// A third figure crowds the chalkboard.
+fn give_a_best_score(tab: BrowserTab, puzzle: Puzzle) {
+  tab.store(:local, "scores", `{"best":{"` + puzzle.id + `":10}}`)
 }
 
 // The styles change only at a height of 512, and where a window is as wide as it's tall.
@@ -147,7 +138,11 @@ test "in any window from 320 by 200 up, nothing is out of reach" {
   is_finger = each(true, false)
   height = each(200, 511, 512)
   tab = if is_finger { open_phone(320, height) } else { open_tab("/") }
-  open_wordiest_stall(tab)
+
+  // Here, pull 1 has the longest caption.
+  puzzle = wordiest("9v / 9v 9v / 9r 9v 9v / 9r 9v 9v 9v / 1g 9v 9v 9v 9v")
+  give_a_best_score(tab, puzzle)
+  _ = open_game(bookmark_at(puzzle), in_tab: tab)
   if is_finger { tab.tap(css("#pull-1")) } else { tab.focus(css("#pull-1")) }
   expect tab.has_text(css("#caption"), "2 tomatoes will ripen.")
   var faults = List<Text>()
@@ -212,12 +207,9 @@ test "the game stays in view as it's played, on any phone held sideways" {
 
 test "a made stall with the wordiest orders and a target is in view on the smallest phone" {
   set_time_limit(120s)
-  design = design_of("9v / 9v 9v / 9v 9v 9v / 9v 9v 9v 9v", "18v 18v 18v 18v 18v")
-  made = Made { ..checked("W".repeat(30), design), is_par: false }
-  tab = open_phone(568, 320)
-  tab.store(:tab, "tab-bookmark", json.encode(Bookmark { puzzle_id: design.id(), made }))
-  tab.store(:local, "scores", `{"best":{"` + design.id() + `":10}}`)
-  tab.reload()
+  puzzle = wordiest("9v / 9v 9v / 9v 9v 9v / 9v 9v 9v 9v")
+  tab = open_game(bookmark_at(puzzle), in_tab: open_phone(568, 320))
+  give_a_best_score(tab, puzzle)
   expect tab.texts(css("dt")) == ["Pulls", "Target", "Best"] and out_of_view(tab, 568, 320) == []
   expect not tab.overflows_horizontally(css(".chalkboard, .chalkboard dl div, .bubble"))
 }
@@ -234,12 +226,9 @@ test "the card's buttons fit any phone, stay still during a flip's check, and fi
   set_time_limit(120s)
   phones = sideways_phones + [(320, 568), (360, 740), (390, 844)]
   (width, height) = phones[each(0..phones.size)]
-  design = design_of("8v / 4o 4g / 6v 9v 8v", "4g")
-  made = Made { ..checked("", design), is_par: false }
-  bookmark = Written { puzzle_id: design.id(), pulls: made.solution, made }
-  tab = open_phone(width, height)
-  tab.store(:tab, "tab-bookmark", json.encode(bookmark))
-  tab.reload()
+  made = Made { ..checked("", design_of("8v / 4o 4g / 6v 9v 8v", "4g")), is_par: false }
+  bookmark = bookmark_at(made.puzzle(), pulls: made.solution)
+  tab = open_game(bookmark, in_tab: open_phone(width, height))
   wait(2s)
   expect tab.count(css(".result button")) == 3 and card_fits(tab, width, height)
   place = tab.bounding_box("Play it flipped")

@@ -1,5 +1,5 @@
 import test_tabs { css, open_tab, wait }
-import ./drivers { open_with_bookmark, pull }
+import ./drivers { open_game, pull }
 import ./samples { fingerprint }
 
 // This is the day on which a page test's clock starts.
@@ -36,7 +36,7 @@ test "a clock that's set to a distant date gets a stall, which never changes eit
 }
 
 test "the stall of 2027-01-08 keeps its orders and its par" with test_tabs {
-  tab = open_with_bookmark(`{"puzzle_id":"2027-01-08","pulls":[]}`)
+  tab = open_game(`{"puzzle_id":"2027-01-08","pulls":[]}`)
   expect tab.texts(css("#par")) == ["8"]
   expect tab.texts(css(".order")) == ["1 oz red", "5 oz green", "7 oz very ripe", "19 oz orange"]
 }

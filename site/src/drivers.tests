@@ -1,17 +1,12 @@
 // The steps that page tests share.
 import json
 import test_tabs { BrowserTab, css, open_blank_tab, role, wait }
+import ./bookmark { Written }
 import ./collection { Entry }
 import ./design { Design }
 import ./draft { starter }
+import ./puzzle { Puzzle }
 import ./samples { checked, design_of }
-
-pub fn open_with_bookmark(text: Str) -> BrowserTab {
-  tab = open_blank_tab()
-  tab.store(:local, "bookmark", text)
-  tab.visit("/")
-  tab
-}
 
 // Without sound, a test that pulls needs no Chromium.
 pub fn open_quietly(address: Str, browser: Str = "tab") -> BrowserTab {
@@ -19,6 +14,28 @@ pub fn open_quietly(address: Str, browser: Str = "tab") -> BrowserTab {
   tab.store(:local, "sound", "false")
   tab.visit(address)
   tab
+}
+
+pub fn open_phone(width: Int, height: Int) -> BrowserTab {
+  tab = open_blank_tab()
+  tab.add_touch_screen()
+  tab.set_reduced_motion(true)
+  tab.resize(width, height)
+  tab.visit("/")
+  tab
+}
+
+// Loads the page with this as the browser's bookmark, in a new, quiet tab unless it's given one.
+pub fn open_game(bookmark: Str, in_tab: BrowserTab? = none) -> BrowserTab {
+  tab = in_tab else open_quietly("/")
+  tab.store(:local, "bookmark", bookmark)
+  tab.store(:tab, "tab-bookmark", none)
+  tab.reload()
+  tab
+}
+
+pub fn bookmark_at(puzzle: Puzzle, pulls: [Int] = []) -> Text {
+  json.encode(Written { puzzle_id: puzzle.id, pulls, made: puzzle.made })
 }
 
 pub fn all_stored(tab: BrowserTab) -> List<Text?> {

@@ -1,11 +1,9 @@
-import json
 import test_tabs { BrowserTab, css, wait }
 import time { Date }
-import ./bookmark { Written }
 import ./daily
 import ./drivers {
-  all_stored, choose_tile, fill_the_list, open_draft, open_maker, open_quietly, open_stall, pull,
-  run_check, tiles,
+  all_stored, bookmark_at, choose_tile, fill_the_list, open_draft, open_game, open_maker,
+  open_quietly, open_stall, pull, run_check, tiles,
 }
 import ./levels
 import ./puzzle { Puzzle }
@@ -37,14 +35,7 @@ fn make_and_play(title: Str, pyramid: Str, orders: Str) -> BrowserTab {
   tab
 }
 
-fn open_card(puzzle: Puzzle) -> BrowserTab {
-  tab = open_quietly("/")
-  bookmark = Written { puzzle_id: puzzle.id, pulls: puzzle.solution, made: puzzle.made }
-  tab.store(:tab, "tab-bookmark", json.encode(bookmark))
-  tab.reload()
-  wait(2s)
-  tab
-}
+fn finished(puzzle: Puzzle) -> Text { bookmark_at(puzzle, pulls: puzzle.solution) }
 
 fn made_stall(title: Str, pyramid: Str, orders: Str) -> Puzzle {
   checked(title, design_of(pyramid, orders)).puzzle()
@@ -154,7 +145,8 @@ test "ties still go to the left, so a flipped stall has its own par, or a target
     ),
   )
 
-  tab = open_card(puzzle)
+  tab = open_game(finished(puzzle))
+  wait(2s)
   flip(tab)
   expect chalkboard(tab) == board
 }
@@ -180,7 +172,8 @@ test "a stall that can't be played flipped gets a message on its card, and chang
     ),
   )
 
-  tab = open_card(puzzle)
+  tab = open_game(finished(puzzle))
+  wait(2s)
   (board, stored) = (chalkboard(tab), all_stored(tab))
   flip(tab)
   expect tab.texts(css("#flipping")) == [message]
@@ -191,7 +184,8 @@ test "a stall that can't be played flipped gets a message on its card, and chang
 
 test "a flip is called off by Cancel, by leaving the card, or by a link" {
   set_time_limit(120s)
-  tab = open_card(levels.all[1])
+  tab = open_game(finished(levels.all[1]))
+  wait(2s)
   tab.click("Play it flipped")
   expect tab.texts(css("#flipping")) == ["Checking it flipped…"]
   way_out = each("Cancel", "Play again", "Next stall", "escape", "link")
@@ -214,7 +208,8 @@ test "a flip doesn't rename a stall, even one that another tab lists during the 
   set_time_limit(120s)
   other = open_draft("Mine", design_of("4r / 3g 5o / 1r 6v 2g", "2g 6r"))
   _ = run_check(other)
-  tab = open_card(made_stall("Little one", little_one, "2g 6r"))
+  tab = open_game(finished(made_stall("Little one", little_one, "2g 6r")))
+  wait(2s)
   if each(true, false) {
     other.click("Save")
     flip(tab)
@@ -238,7 +233,8 @@ test "a listed stall that reads the same both ways is its own flip" {
 
 test "a stall with no title is flipped under the one on show, and can be removed" {
   set_time_limit(120s)
-  tab = open_card(made_stall(" ", little_one, "2g"))
+  tab = open_game(finished(made_stall(" ", little_one, "2g")))
+  wait(2s)
   flip(tab)
   expect tiles(tab) == [("My stall flipped", 0)]
   for target in ["Stalls", "Remove My stall flipped", "Remove", "Close"] { tab.click(target) }

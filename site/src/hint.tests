@@ -1,5 +1,5 @@
 import test_tabs { BrowserTab, css, open_tab }
-import ./drivers { caption, open_stall, pull }
+import ./drivers { caption, open_quietly, open_stall, pull }
 import ./levels
 
 test "after any first pull, following the hints finishes in the pulls that they promise" {
@@ -175,8 +175,7 @@ test "a promise is saved as it's made, and not only at the next pull" with test_
 
 test "a promise holds when two of its pulls are made in the other order" with test_tabs {
   set_time_limit(120s)
-  tab = open_tab("/")
-  tab.click("Sound")  // Without sound, the test needs no Chromium.
+  tab = open_quietly("/")
   open_stall(tab, 12)
   pull(tab, [1, 2])
   expect ask(tab).ends_with("You can finish in 15 pulls.")
@@ -235,8 +234,7 @@ test "however the player is interrupted, following the hints keeps every promise
   // After these openings, a later search can do worse than an earlier one.
   var pulled: List<Int> = each([1, 7], [4, 5])
   var least_promised = Int.max_value()
-  tab = open_tab("/")
-  tab.click("Sound")  // Without sound, the test needs no Chromium.
+  tab = open_quietly("/")
   open_stall(tab, 12)
   pull(tab, pulled)
   while caption(tab) != "Everyone is served!" {

@@ -1,5 +1,5 @@
 import test_tabs { css, open_tab }
-import ./drivers { caption, open_with_bookmark }
+import ./drivers { caption, open_game }
 
 with test_tabs
 
@@ -21,7 +21,7 @@ test "a held key pulls once" {
 
 // With a search for each repeat, this runs out of time.
 test "holding the hint's key doesn't freeze the page" {
-  tab = open_with_bookmark(`{"puzzle_id":"harvest-festival","pulls":[2,3]}`)
+  tab = open_game(`{"puzzle_id":"harvest-festival","pulls":[2,3]}`)
   tab.key_down("h")
   for _ in 0..150 { tab.key_repeat("h") }
   expect caption(tab) == "There's no clear way to finish from here. Undo, and ask again."
@@ -29,7 +29,7 @@ test "holding the hint's key doesn't freeze the page" {
 
 test "hammering any tool's key doesn't freeze the page" {
   tool = tools[each(0..tools.size)]
-  tab = open_with_bookmark(`{"puzzle_id":"harvest-festival","pulls":[0]}`)
+  tab = open_game(`{"puzzle_id":"harvest-festival","pulls":[0]}`)
   for _ in 0..150 { tab.press(tool.keys) }
   expect tab.texts(css("#pulls")) == [if tool.id == :hint { "1" } else { "0" }]
 }

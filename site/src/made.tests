@@ -1,20 +1,8 @@
-import json
 import test_tabs { BrowserTab, css, wait }
-import ./bookmark { Bookmark }
-import ./drivers { caption, open_with_bookmark, pull }
+import ./drivers { bookmark_at, caption, open_game, pull }
 import ./samples { beatable, checked, design_of, little_one, shortcut }
 
 with test_tabs
-
-fn open_at(design: Design) -> BrowserTab {
-  tab = open_with_bookmark(json.encode(Bookmark {
-    puzzle_id: design.id(),
-    made: checked("Mine", design),
-  }))
-
-  tab.click("Sound")  // Without sound, the test needs no Chromium.
-  tab
-}
 
 fn speaks_of_par(tab: BrowserTab) -> Bool {
   text = tab.screen().lower_ascii()
@@ -22,7 +10,7 @@ fn speaks_of_par(tab: BrowserTab) -> Bool {
 }
 
 test "a made stall has a preview, Undo and hints, and outlasts a reload" {
-  tab = open_at(design_of(little_one, "2g 6r"))
+  tab = open_game(bookmark_at(checked("Mine", design_of(little_one, "2g 6r")).puzzle()))
   tab.hover(css("#pull-2"))
   expect caption(tab) == "It isn't green, so it's for the sauce."
   pull(tab, [1, 1, 2])
@@ -34,7 +22,7 @@ test "a made stall has a preview, Undo and hints, and outlasts a reload" {
 }
 
 test "a stall can be done in one pull" {
-  tab = open_at(design_of(little_one, "2g"))
+  tab = open_game(bookmark_at(checked("Mine", design_of(little_one, "2g")).puzzle()))
   pull(tab, [1])
   wait(2s)
   expect tab.is_visible("You filled every bag in 1 pull. It can't be done in fewer.")
@@ -42,7 +30,7 @@ test "a stall can be done in one pull" {
 
 test "the hints meet a target, which earns three stars and is never called par" {
   set_time_limit(120s)
-  tab = open_at(beatable())
+  tab = open_game(bookmark_at(checked("Mine", beatable()).puzzle()))
   for _ in 0..17 {
     tab.click("Hint")
     expect caption(tab).ends_with("You can meet the target.") and not speaks_of_par(tab)
@@ -56,7 +44,7 @@ test "the hints meet a target, which earns three stars and is never called par" 
 
 test "a player who beats a target is told so, and the target stays" {
   set_time_limit(120s)
-  tab = open_at(beatable())
+  tab = open_game(bookmark_at(checked("Mine", beatable()).puzzle()))
   pull(tab, shortcut[..13])
   tab.click("Hint")
   expect caption(tab).ends_with("You can finish in 14 pulls.")

@@ -1,12 +1,11 @@
 import json
 import test_tabs { BrowserTab, css, open_blank_tab, open_tab, role, wait }
 import time { Date }
-import ./bookmark { Bookmark }
 import ./daily
 import ./draft { Draft, starter }
 import ./drivers {
-  enter, open_draft, open_maker, open_quietly, open_stall, open_with_bookmark, pull, run_check,
-  share_a_center,
+  bookmark_at, enter, open_draft, open_game, open_maker, open_phone, open_quietly, open_stall, pull,
+  run_check, share_a_center,
 }
 import ./levels
 import ./samples { checked, design_of, little_one }
@@ -209,7 +208,7 @@ test "any kind of stall is either copied, or refused for an order of over 40 oz"
     date => daily.for_date(Date.parse(date) else never)
   }
 
-  tab = open_with_bookmark(json.encode(Bookmark { puzzle_id: puzzle.id, made: puzzle.made }))
+  tab = open_game(bookmark_at(puzzle))
   open_maker(tab)
   tab.click("Copy the current stall")
   is_refused = puzzle.opening.orders.any(order => order.weight > 40)
@@ -311,11 +310,7 @@ test "each tab keeps its own draft, and a new tab takes up the latest" {
 test "a finger can make the tallest pyramid, on the smallest phone" {
   set_time_limit(120s)
   (width, height) = each((320, 568), (568, 320))
-  tab = open_blank_tab()
-  tab.add_touch_screen()
-  tab.set_reduced_motion(true)
-  tab.resize(width, height)
-  tab.visit("/")
+  tab = open_phone(width, height)
   open_maker(tab)
   for target in ["7 rows", css("#place-27"), role(:button, "3 oz"), role(:button, "very ripe")] {
     tab.tap(target)

@@ -2,7 +2,7 @@ import json
 import random { Rng }
 import test_tabs { BrowserTab, css, open_blank_tab, open_tab }
 import ./bookmark { written_in_january_2027 }
-import ./drivers { caption, open_quietly, open_stall, open_with_bookmark, pull }
+import ./drivers { caption, open_game, open_quietly, open_stall, pull }
 import ./levels
 import ./stall { Stall }
 import ./wording
@@ -23,7 +23,7 @@ test "a reload carries on from the same place, and Undo still works" {
 
 test "a bookmark that's already in a browser opens with its made stall, games and promises" {
   set_time_limit(120s)
-  tab = open_with_bookmark(written_in_january_2027)
+  tab = open_game(written_in_january_2027)
   expect tab.texts(css("#title, dt, dd")) == ["Zoë", "Pulls", "1", "Par", "3"]
   expect tab.stored(:local, "bookmark") == written_in_january_2027
   open_stall(tab, 3)
@@ -35,12 +35,12 @@ test "a bookmark that's already in a browser opens with its made stall, games an
 }
 
 test "an earlier day's stall can still be finished" {
-  tab = open_with_bookmark(`{"puzzle_id":"2027-02-27","pulls":[0]}`)
+  tab = open_game(`{"puzzle_id":"2027-02-27","pulls":[0]}`)
   expect tab.has_text(css(".chalkboard"), "2027-02-27") and tab.texts(css("#pulls")) == ["1"]
 }
 
 test "a damaged bookmark starts afresh" {
-  tab = open_with_bookmark(
+  tab = open_game(
     each(
       "nonsense",
       `{"puzzle_id":"gone","pulls":[0]}`,
@@ -52,14 +52,13 @@ test "a damaged bookmark starts afresh" {
 
 test "a saved route that doesn't finish the stall is never hinted" {
   routes = each("[[]]", "[[4]]", "[[9,9]]", "[[-1]]")
-  tab = open_with_bookmark(`{"puzzle_id":"opening-time","pulls":[],"promised":` + routes + `}`)
+  tab = open_game(`{"puzzle_id":"opening-time","pulls":[],"promised":` + routes + `}`)
   tab.click("Hint")
   expect caption(tab) == "Pull number 1, the 3 oz red. You can make par."
 }
 
 test "a reload doesn't swap the game for another tab's" {
-  first = open_tab("/")
-  first.click("Sound")  // Without sound, the test needs no Chromium.
+  first = open_quietly("/")
   open_stall(first, 12)
   pull(first, [1, 2])
   open_stall(open_tab("/"), 2)
@@ -68,15 +67,14 @@ test "a reload doesn't swap the game for another tab's" {
 }
 
 test "a look at another stall doesn't wipe a game, even one that an older page saved" {
-  tab = open_with_bookmark(`{"puzzle_id":"harvest-festival","pulls":[0,1]}`)
+  tab = open_game(`{"puzzle_id":"harvest-festival","pulls":[0,1]}`)
   open_stall(tab, 2)
   open_stall(tab, 12)
   expect tab.texts(css("#title, #pulls")) == ["Harvest festival", "2"]
 }
 
 test "while the browser's storage is full, each stall still keeps its game" {
-  tab = open_tab("/")
-  tab.click("Sound")  // Without sound, the test needs no Chromium.
+  tab = open_quietly("/")
   tab.set_storage_full(true)
   pull(tab, [1, 4])
   open_stall(tab, 2)
@@ -241,10 +239,9 @@ fn expect_to_show(tab: BrowserTab, game: ModelGame) {
 test "each tab and each stall keeps its game, and a new tab takes up the latest" {
   set_time_limit(5m)
   var rng = random.new(each(0..6))
-  var tabs = [open_tab("/"), open_tab("/")]
+  var tabs = [open_quietly("/"), open_tab("/")]
   var games = [new_game(0), new_game(0)], latest = new_game(0)
   var latest_at = List.filled_by(3, new_game)
-  tabs[0].click("Sound")  // Without sound, the test needs no Chromium.
   for _ in 0..40 {
     side = rng.below(2)
     edit tab = tabs[side]

@@ -1,5 +1,5 @@
 import test_tabs { css, open_tab, wait }
-import ./drivers { open_stall, open_with_bookmark, pull }
+import ./drivers { open_game, open_stall, pull }
 
 with test_tabs
 
@@ -57,8 +57,7 @@ test "the card doesn't land on top of the market" {
 
 test "the card waits for any other dialog, and is shown just once" {
   (button, heading) = each(("Stalls", "The market"), ("How to play", "How to play"))
-  tab = open_with_bookmark(`{"puzzle_id":"opening-time","pulls":[0,3,1]}`)
-  tab.click("Sound")  // Without sound, the test needs no Chromium.
+  tab = open_game(`{"puzzle_id":"opening-time","pulls":[0,3,1]}`)
   pull(tab, [4])
   if each(false, true) { tab.reload() }
   for card in ["Perfetto!", ""] {

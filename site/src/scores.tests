@@ -1,11 +1,10 @@
-import test_tabs { css, open_tab }
-import ./drivers { open_stall, pull }
+import test_tabs { css }
+import ./drivers { open_quietly, open_stall, pull }
 
 test "finishing a stall sets its own best score, and no other" with test_tabs {
-  tab = open_tab("/")
+  tab = open_quietly("/")
   tab.store(:local, "scores", `{"best":{"opening-time":9,"heavy-wins":7,"2027-03-01":12}}`)
   tab.reload()
-  tab.click("Sound")  // Without sound, the test needs no Chromium.
   open_stall(tab, 2)
   pull(tab, [3, 3, 3])
   tab.reload()
