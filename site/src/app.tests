@@ -14,20 +14,36 @@ test "the largest stall and its buttons fit a phone, a tablet and a laptop" {
   for (width, height) in [(360, 740), (800, 1100), (1024, 700), (1366, 650)] {
     tab.resize(width, height)
     for part in [".line", ".stage", ".tools", "nav"] {
-      box = tab.bounding_box(css(part))
-      expect box.x >= 0.0 and box.x + box.width <= F64(width) and box.y + box.height <= F64(height)
+      expect is_inside(tab.bounding_box(css(part)), screen(width, height))
     }
   }
 }
 
-fn is_on_screen(box: BoundingBox, width: Int, height: Int) -> Bool {
-  0.0 <= box.x < box.x + box.width <= F64(width)
-    and 0.0 <= box.y < box.y + box.height <= F64(height)
+fn screen(width: Int, height: Int) -> BoundingBox {
+  BoundingBox { x: 0.0, y: 0.0, width: F64(width), height: F64(height) }
+}
+
+fn is_inside(box: BoundingBox, area: BoundingBox) -> Bool {
+  area.x <= box.x < box.x + box.width <= area.x + area.width
+    and area.y <= box.y < box.y + box.height <= area.y + area.height
+}
+
+// Names each part that's not all inside the area, or lies over a part with another name.
+fn misplaced(parts: [(Text, BoundingBox)], area: BoundingBox) -> List<Text> {
+  var faults = List<Text>()
+  for (name, box) in parts {
+    if not is_inside(box, area) { faults.push("{name} is cut off") }
+    for (other, other_box) in parts {
+      if name < other and box.overlaps(other_box) { faults.push("{name} overlaps {other}") }
+    }
+  }
+
+  faults
 }
 
 // Names each part that's needed to play, and is off the screen or under another.
 fn out_of_view(tab: BrowserTab, width: Int, height: Int) -> List<Text> {
-  var parts = List<(Str, BoundingBox)>(), faults = List<Text>()
+  var parts = List<(Text, BoundingBox)>(), faults = List<Text>()
   counter = tab.bounding_boxes(css(".tag"))[0]
   for box in tab.bounding_boxes(css(".goods:not(.sold) .skin")) {
     if box.y < counter.y { parts.push(("the pyramid", box)) }
@@ -39,14 +55,7 @@ fn out_of_view(tab: BrowserTab, width: Int, height: Int) -> List<Text> {
     for box in boxes { parts.push((name, box)) }
   }
 
-  for (name, box) in parts {
-    if not is_on_screen(box, width, height) { faults.push("{name} is off the screen") }
-    for (other, other_box) in parts {
-      if name < other and box.overlaps(other_box) { faults.push("{name} overlaps {other}") }
-    }
-  }
-
-  faults
+  faults + misplaced(parts, screen(width, height))
 }
 
 test "the largest stall is all in view on a phone held sideways" {
@@ -64,7 +73,7 @@ const sideways_phones: List<(Int, Int)> = [
 ]
 
 test "the sound can be turned off on the narrowest phone" {
-  expect is_on_screen(open_phone(320, 568).bounding_box("Sound"), 320, 568)
+  expect is_inside(open_phone(320, 568).bounding_box("Sound"), screen(320, 568))
 }
 
 // The page doesn't scroll sideways, so whatever is past its edge can't be reached.
@@ -84,17 +93,9 @@ test "at no width is a button, an order or the title cut off" {
 
 // Names each part that's cut off, spills its words or lies over another, however far one scrolls.
 fn out_of_reach(tab: BrowserTab, width: Int) -> List<Text> {
-  var faults = List<Text>()
-  page = tab.bounding_box(css(".market"))
+  page = BoundingBox { ..tab.bounding_box(css(".market")), x: 0.0, width: F64(width) }
   boxes = tab.bounding_boxes(css("h1, nav, .line li, #caption, .scene, .chalkboard"))
-  for i, box in boxes {
-    if box.x < 0.0 or box.x + box.width > F64(width) or box.y + box.height > page.y + page.height {
-      faults.push("part {i} is cut off")
-    }
-
-    if boxes[..i].any(other => box.overlaps(other)) { faults.push("part {i} overlaps another") }
-  }
-
+  var faults = misplaced(List.filled_by(boxes.size, i => ("part {i}", boxes[i])), page)
   if tab.overflows_horizontally(css(".line li, .bubble, .chalkboard, dl div, .tools button")) {
     faults.push("an order or the chalkboard spills over")
   }
@@ -216,7 +217,7 @@ test "a made stall with the wordiest orders and a target is in view on the small
 
 fn card_fits(tab: BrowserTab, width: Int, height: Int) -> Bool {
   card = tab.bounding_box(css(".result"))
-  is_on_screen(card, width, height)
+  is_inside(card, screen(width, height))
     and not tab.overflows_horizontally(css(".result"))
     and tab.bounding_boxes(css(".result button, #flipping"))
       .all(box => { box.y + box.height <= card.y + card.height })

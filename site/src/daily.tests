@@ -14,14 +14,6 @@ test "every day for a year has a stall whose par can be made, and can't be beate
 }
 
 // Scores are saved by date. If this fails, take back the change to the generator or the solver.
-test "a date's stall never changes" {
-  set_time_limit(120s)
-  new_year = Date { year: 2027, month: 1, day: 1 }
-  weekly = List.filled_by(53, week => for_date(new_year.plus_days(week * 7) else never))
-  expect fingerprint(weekly) == "67d058bde128e48a"
-}
-
-// A small change to the search may change only a few days in a year, and miss the weekly ones.
 test "no day's stall changes, in this year or the next" {
   set_time_limit(5m)
   (year, days, pinned) = each((2027, 365, "e6bfad9019791a84"), (2028, 366, "a5e5ada08f971fde"))

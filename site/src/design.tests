@@ -11,7 +11,7 @@ test "a design opens with each tomato in its place" {
     == ["2 oz green, 6 oz very ripe, 1 oz red", "5 oz orange, 3 oz green", "4 oz red"]
 }
 
-test "any numbered or daily stall can be copied, and the copy has an id of its own" {
+test "each numbered stall and an ordinary daily one can be copied, and the copy has its own id" {
   for puzzle in levels.all + [daily.for_date(Date { year: 2027, month: 3, day: 1 })] {
     design = Design.copy_of(puzzle.opening) else panic("{puzzle.id} can't be copied")
     opening = design.opening()
