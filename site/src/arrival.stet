@@ -3,17 +3,17 @@ import router
 import widgets/dialog
 import ./game
 import ./link
-import ./made { Made }
-import ./my_stalls
+import ./my_stalls { Refusal }
 
-table Refusal | reason: Str {
-  damaged     | "It has been cut short or changed. Ask for it to be sent again."
-  impossible  | "Its stall can't be finished."
-  unknown     | "There's no telling whether its stall can be finished."
-  unavailable | "Its stall couldn't be checked. Open it again when you're online."
+const damaged = "It has been cut short or changed. Ask for it to be sent again."
+
+table reason(why: Refusal) -> Str {
+  :impossible  => "Its stall can't be finished."
+  :unknown     => "There's no telling whether its stall can be finished."
+  :unavailable => "Its stall couldn't be checked. Open it again when you're online."
 }
 
-var refusal: Refusal? = none
+var refusal: Text? = none
 live is_opening = link.is_for_a_stall(router.fragment())
 pub live is_showing = @is_opening or @refusal is not none
 
@@ -22,24 +22,21 @@ task open_link {
   restart on router.fragment()
 
   @refusal = none
-  made = await stall_in(router.fragment()) catch Refusal(why) {
-    @refusal = why
-    forget_link()
-    return
-  }
-
-  game.list_and_open(made, :link)
+  @refusal = await open_stall_in(router.fragment())
   forget_link()
 }
 
-fn stall_in(fragment: Str) -> Made {
-  shared = link.parse(fragment) else fail Refusal.damaged
-  verdict = await my_stalls.find_or_check(shared.title, shared.design) else fail Refusal.unavailable
-  match verdict {
-    :playable(made) => made
-    :impossible => fail Refusal.impossible
-    :unknown => fail Refusal.unknown
+// Gives the reason, if it can't be opened.
+fn open_stall_in(fragment: Str) -> Text? {
+  shared = link.parse(fragment) else return damaged
+  made = await my_stalls.find_or_check(shared.title, shared.design) catch Refusal(why) {
+    return reason(why)
   }
+
+  // If another tab has listed it during the check, `progress.follow_renaming` gives it that title
+  // as it opens. That misses only the stall that's on show already, which a link seldom is for.
+  game.list_and_open(made, :link_or_flip)
+  none
 }
 
 // If the link stayed in the address, a reload would open it again.
@@ -54,7 +51,7 @@ pub view Arrival() {
   <dialog.AlertDialog aria-labelledby="arrival" on.close={dismiss()}>
     if @refusal is some(refusal) {
       <h2 id="arrival">"This link can't be used"</h2>
-      <p role="alert">{refusal.reason}</p>
+      <p role="alert">{refusal}</p>
       <button autofocus on.click={dismiss()}>"Close"</button>
     } else {
       <h2 id="arrival">"You've been sent a stall"</h2>

@@ -8,7 +8,7 @@ pub const capacity = 50
 pub data Entry { number: Int, made: Made }
 Entry is Json
 
-pub type Source = maker | link | flip
+pub type Source = maker | link_or_flip
 
 // What the list should hold under this stall's id, or none if there's no room for it.
 pub fn entry_for(listed: Map<Text, Entry>, made: Made, source: Source) -> Entry? {

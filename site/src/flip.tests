@@ -223,6 +223,19 @@ test "a flip doesn't rename a stall, even one that another tab lists during the 
   expect chalkboard(tab) == "Mine Pulls 0 Par 3" and tiles(tab) == [("Mine", 0)]
 }
 
+test "a flip doesn't rename a stall that's its own flip, and is listed during the check" {
+  set_time_limit(120s)
+  other = open_draft("Mine", design_of("4r / 3g 3g / 1r 6v 1r", "1r"))
+  _ = run_check(other)
+  tab = open_game(finished(made_stall("Even", "4r / 3g 3g / 1r 6v 1r", "1r")))
+  wait(2s)
+  tab.click("Play it flipped")
+  other.click("Save")
+  expect tab.is_visible("Checking it flipped…")
+  wait(1s)
+  expect chalkboard(tab) == "Mine Pulls 0 Par 1" and tiles(tab) == [("Mine", 0)]
+}
+
 test "a listed stall that reads the same both ways is its own flip" {
   set_time_limit(120s)
   tab = make_and_play("Even", "4r / 3g 3g / 1r 6v 1r", "1r")

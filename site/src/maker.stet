@@ -2,11 +2,12 @@
 import icons { Icon }
 import widgets/dialog
 import ./check_board { CheckBoard }
-import ./design { Design, least_rows, most_orders, most_ounces, most_rows }
+import ./design { least_rows, most_orders, most_ounces, most_rows }
 import ./fruit { Swatch }
 import ./game
 import ./made { Title, longest_title }
 import ./order { Order }
+import ./puzzle { OrderTooHeavy }
 import ./stacker { Stacker, TomatoControls }
 import ./tomato { Ripeness }
 import ./workshop
@@ -62,10 +63,13 @@ view CopyButton() {
   action copy_current_stall() {
     skip if running
 
-    // A daily stall can have a heavier order than a made one may.
-    copied = Design.copy_of(game.puzzle.opening)
-    @is_refused = copied is none
-    if copied is some(design) { await workshop.start_from(game.puzzle.title, design) }
+    design = game.puzzle.as_design() catch OrderTooHeavy(_) {
+      @is_refused = true
+      return
+    }
+
+    @is_refused = false
+    await workshop.start_from(game.puzzle.title, design)
   }
 
   <button on.click={copy_current_stall()}>

@@ -2,6 +2,7 @@ import json
 import test_tabs { BrowserTab, css, open_blank_tab, open_tab, role, wait }
 import time { Date }
 import ./daily
+import ./design { Design }
 import ./draft { Draft, starter }
 import ./drivers {
   bookmark_at, enter, open_draft, open_game, open_maker, open_phone, open_quietly, open_stall, pull,

@@ -2,7 +2,7 @@
 import storage
 import worker
 import widgets/dialog
-import ./check { Verdict, check }
+import ./check { check }
 import ./collection { Entry, Source }
 import ./design { Design }
 import ./made { Made, Title }
@@ -16,12 +16,19 @@ pub live has_failed = @records.has_failed
 
 pub fn find(id: Str) -> Made? { @records.all.get(id)?.made }
 
-// A listed stall has passed Check already, and keeps its own title. Gives none if Check couldn't be
-// loaded.
-pub fn find_or_check(title: Title, design: Design) -> Verdict? {
+// Why a link's or a flip's stall can't be played. It's `unavailable` if Check couldn't be loaded.
+pub type Refusal = impossible | unknown | unavailable
+
+// A listed stall has passed Check already, and keeps its own title.
+pub fn find_or_check(title: Title, design: Design) -> Made {
   await until @is_loaded
-  if find(design.id()) is some(listed) { return Verdict.playable(listed) }
-  await worker.run(() => check(title, design))
+  if find(design.id()) is some(listed) { return listed }
+  verdict = await worker.run(() => check(title, design)) else fail Refusal.unavailable
+  match verdict {
+    :playable(made) => made
+    :impossible => fail Refusal.impossible
+    :unknown => fail Refusal.unknown
+  }
 }
 
 // Returns false if there's no room.

@@ -1,4 +1,5 @@
 // A stall to clear, with the score to aim for.
+import ./design { Design, most_ounces }
 import ./made { Made }
 import ./stall { Stall }
 
@@ -18,6 +19,17 @@ pub fn Puzzle.par(self) -> Size { @solution.size }
 
 // A made stall's par may be beatable. It earns stars all the same, but the page calls it a target.
 pub fn Puzzle.has_target(self) -> Bool { @made?.is_par == false }
+
+pub data OrderTooHeavy {}
+
+// Its opening, to copy or to flip. A daily stall can have a heavier order than a made one may.
+pub fn Puzzle.as_design(self) -> Design {
+  claim fails == @opening.orders.any(order => order.weight > 40)
+  claim if succeeds { Design.copy_of(@opening) == result }
+
+  if @opening.orders.any(order => order.weight > most_ounces) { fail OrderTooHeavy {} }
+  Design.copy_of(@opening) else panic("every stall on the page keeps a made one's other limits")
+}
 
 // This many pulls over par still earn two stars.
 pub const leeway = 2

@@ -1,7 +1,7 @@
 // The card that's shown when the last customer has been served.
 import widgets/dialog
 import ./customer { Customer }
-import ./flip { Refusal, open_flipped }
+import ./flip { open_flipped }
 import ./game
 import ./levels
 import ./portrait { Portrait }
@@ -38,14 +38,14 @@ pub view ResultCard(must_wait: Bool, on.browse) {
 
 view Choices(on.browse) {
   var is_flipping = false
-  var refusal: Refusal? = none
+  var refusal: Text? = none
 
   // This ends with the card, so a slow check can't take the player from whatever they chose next.
   task flip_the_stall {
     run while @is_flipping
 
     @refusal = none
-    await open_flipped() catch Refusal(why) { @refusal = why }
+    @refusal = await open_flipped()
     @is_flipping = false
   }
 
@@ -66,7 +66,7 @@ view Choices(on.browse) {
   <div class="row progress">
     if @is_flipping { <span class="spinner"></span> }
     <p id="flipping" role="status">
-      if @is_flipping { "Checking it flipped…" } else { {@refusal?.reason() else ""} }
+      if @is_flipping { "Checking it flipped…" } else { {@refusal else ""} }
     </p>
     if @is_flipping { <button class="link" on.click={cancel()}>"Cancel"</button> }
   </div>
