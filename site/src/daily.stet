@@ -3,13 +3,12 @@ import random { Rng }
 import time { Date }
 import ./order { Order }
 import ./puzzle { Puzzle }
-import ./pyramid { Pyramid, Row }
+import ./pyramid { Pyramid, Row, tomato_count }
 import ./solver
 import ./stall { Stall }
 import ./tomato { Ripeness, Tomato }
 
 const width = 6
-const tomato_count = width * (width + 1) / 2
 const very_ripe_count = 3
 const least_par = 7
 const most_par = 9
@@ -46,7 +45,7 @@ pub fn for_date(date: Date) -> Puzzle {
 }
 
 fn random_pyramid(edit rng: Rng) -> Pyramid {
-  var crate = List.filled_by(tomato_count, i => {
+  var crate = List.filled_by(tomato_count(width), i => {
     if i < very_ripe_count { Ripeness.very_ripe } else { Ripeness.all[i % 3] }
   })
 

@@ -2,10 +2,10 @@
 import codec
 import json { Json }
 import ./order { Order }
-import ./pile { Kind, kind_of }
-import ./pyramid { Pyramid, Row }
+import ./pile { kind_of }
+import ./pyramid { Pyramid, Row, tomato_count }
 import ./stall { Stall }
-import ./tomato { Ripeness, Tomato }
+import ./tomato { Kind, Ripeness, Tomato }
 
 pub const least_rows = 3
 pub const most_rows = 7
@@ -22,9 +22,6 @@ pub data Design { row_count: RowCount, tomatoes: List<Kind>, orders: Orders }
   where tomatoes.size == tomato_count(row_count)
 
 Design is Json
-
-// How many there are in a full pyramid.
-pub fn tomato_count(rows: Int) -> Int { rows * (rows + 1) / 2 }
 
 // Gives none if the stall breaks a limit, or its pyramid isn't full.
 pub fn Design.copy_of(stall: Stall) -> Design? {

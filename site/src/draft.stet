@@ -1,9 +1,10 @@
 // A stall that's being made.
 import json { Json }
-import ./design { Design, Orders, RowCount, most_rows, tomato_count }
+import ./design { Design, Orders, RowCount, most_rows }
 import ./notation { read_stall }
 import ./order { Order }
-import ./pile { Kind }
+import ./pyramid { tomato_count }
+import ./tomato { Kind }
 
 // The crate has fruit for the tallest pyramid, so a row that's taken away comes back as it was.
 pub data Draft { title: Text, row_count: RowCount, crate: List<Kind>, orders: Orders }

@@ -3,10 +3,9 @@ import random { Rng }
 import ./design { Design }
 import ./notation { read_pyramid }
 import ./order { Order }
-import ./pile { Kind }
-import ./pyramid { Pyramid }
+import ./pyramid { Pyramid, tomato_count }
 import ./stall { Stall }
-import ./tomato { Ripeness }
+import ./tomato { Kind, Ripeness }
 
 pub fn random_design(
   edit rng: Rng,
@@ -15,7 +14,7 @@ pub fn random_design(
   heaviest_order: Int,
 ) -> Design {
   var tomatoes = List<Kind>(), orders = List<Order>()
-  for _ in 0..row_count * (row_count + 1) / 2 {
+  for _ in 0..tomato_count(row_count) {
     tomatoes.push(Kind { weight: rng.between(1, 9), ripeness: Ripeness.all[rng.below(4)] })
   }
 

@@ -1,11 +1,7 @@
 // A pyramid as the claims see it. Its tomatoes have no ids, so two pyramids that play alike make
-// the same pile. Of all this, only Kind is used by code that runs.
-import json { Json }
+// the same pile. None of this runs.
 import ./pyramid { Pyramid }
-import ./tomato { Ripeness, Tomato, Weight }
-
-pub data Kind { weight: Weight, ripeness: Ripeness }
-Kind is Json
+import ./tomato { Kind, Tomato }
 
 pub spec data Pile { rows: List<List<Kind?>> }
 

@@ -1,7 +1,8 @@
 // The game as the claims see it, so that they can speak of every way to play on. None of this runs,
 // and the claims of Stall.pull and Stall.after prove that the real game keeps to it.
 import ./order { Order }
-import ./pile { Kind, Pile }
+import ./pile { Pile }
+import ./tomato { Kind }
 
 // `served` counts the customers who have left, and `in_bag` the ounces in the open bag.
 pub spec data Position { pile: Pile, orders: List<Order>, served: Int, in_bag: Int }
@@ -15,7 +16,7 @@ pub spec fn Position.fits(self, tomato: Kind) -> Bool {
 }
 
 // Whether the two have the same orders, and the same places for tomatoes.
-pub spec fn Position.is_same_game(self, other: Position) -> Bool {
+pub spec fn Position.has_same_setup(self, other: Position) -> Bool {
   @orders == other.orders and @pile.shape() == other.pile.shape()
 }
 
@@ -32,7 +33,7 @@ pub spec fn Position.next(self, column: Int) -> Position? {
 
 // Gives none if one of the pulls can't be made.
 pub spec fn Position.after(self, columns: [Int]) -> Position? {
-  claim if result is some(end) { end.is_same_game(self) and end.served >= @served }
+  claim if result is some(end) { end.has_same_setup(self) and end.served >= @served }
 
   if columns.is_empty() { return self }
   (try @next(columns[0])).after(columns[1..])

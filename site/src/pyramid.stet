@@ -10,6 +10,9 @@ pub type Row = List<Tomato?>
 pub type Pyramid { pub readonly rows: List<Row> }
   claim nothing_hangs(@rows)
 
+// How many there are in a full pyramid.
+pub fn tomato_count(rows: Int) -> Int { rows * (rows + 1) / 2 }
+
 // Every tomato above the bottom row rests on two others.
 fn nothing_hangs(rows: [Row]) -> Bool {
   claim result == every row in 1..rows.size {

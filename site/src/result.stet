@@ -30,7 +30,7 @@ pub view ResultCard(must_wait: Bool, on.browse) {
 
   if @is_open and not must_wait {
     <dialog.Dialog class="result" aria-labelledby="praise" on.close={@is_open = false}>
-      <Verdict/>
+      <Celebration/>
       <Choices on.browse={browse()}/>
     </dialog.Dialog>
   }
@@ -72,7 +72,7 @@ view Choices(on.browse) {
   </div>
 }
 
-view Verdict() {
+view Celebration() {
   pulls = game.stall.pulls.size
   par = game.puzzle.par()
 

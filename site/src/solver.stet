@@ -1,8 +1,8 @@
 // Looks for the fewest pulls that fill every order, for pars and hints.
-import ./pile { Kind }
 import ./position { Position }
 import ./stall { Stall, passes_through }
 import ./supply
+import ./tomato { Kind }
 
 part proofs/solver
 

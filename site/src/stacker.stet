@@ -1,10 +1,9 @@
 // The maker's picture of the pyramid, and the controls for the tomato that's chosen in it.
-import ./design { tomato_count }
 import ./fruit { Fruit, Swatch }
 import ./furniture { Counter, Rack }
 import ./layout { Piece }
-import ./pile { Kind }
-import ./tomato { Ripeness, Weight }
+import ./pyramid { tomato_count }
+import ./tomato { Kind, Ripeness, Weight }
 import ./workshop
 
 // The picture ends at the counter's cloth.

@@ -1,10 +1,10 @@
 // A quick and hopeful look at what the pyramid could still supply, which ignores how tomatoes roll.
 import ./order { Order }
-import ./pile { Kind, Pile }
+import ./pile { Pile }
 import ./position { Position, plays_in_two_parts }
 import ./pyramid { Pyramid }
 import ./stall { Stall }
-import ./tomato { Ripeness, Tomato }
+import ./tomato { Kind, Ripeness, Tomato }
 
 part proofs/supply
 

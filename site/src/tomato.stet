@@ -13,6 +13,10 @@ pub table Ripeness | label: Str  | letter: Str {
 
 Ripeness is Json
 
+// A tomato without its id, as a made stall lists it.
+pub data Kind { weight: Weight, ripeness: Ripeness }
+Kind is Json
+
 // The id tells twins apart, so that the picture can follow each one as it rolls.
 pub data Tomato { id: Int, weight: Weight, ripeness: Ripeness }
 

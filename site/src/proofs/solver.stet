@@ -49,7 +49,7 @@ spec fn is_explored(stall: Stall, later: [Lead], max_pulls: Int) -> Bool {
 
 // The stall belongs to the same game as the other, and is this many pulls ahead of it.
 spec fn is_in_round(stall: Stall, other: Stall, ahead: Int) -> Bool {
-  stall.position().is_same_game(other.position()) and stall.pulls.size == other.pulls.size + ahead
+  stall.position().has_same_setup(other.position()) and stall.pulls.size == other.pulls.size + ahead
 }
 
 spec fn covers_all_seen(later: [Lead], seen: Set<Text>, earlier: Stall, max_pulls: Int) -> Bool {
@@ -110,7 +110,7 @@ proof fn letters_tell_rows_apart(a: [List<Kind?>], b: [List<Kind?>]) {
 }
 
 proof fn text_tells_stalls_apart(a: Stall, b: Stall) {
-  require a.position().is_same_game(b.position()), text_of(a) == text_of(b)
+  require a.position().has_same_setup(b.position()), text_of(a) == text_of(b)
   claim a.position() == b.position()
 
   letters_tell_rows_apart(a.position().pile.rows, b.position().pile.rows)
@@ -119,7 +119,7 @@ proof fn text_tells_stalls_apart(a: Stall, b: Stall) {
 // So a position that's skipped, because its text was seen, has been dealt with already.
 proof fn only_twins_share_a_text(stall: Stall) {
   claim every other: Stall {
-    if stall.position().is_same_game(other.position()) and text_of(stall) == text_of(other) {
+    if stall.position().has_same_setup(other.position()) and text_of(stall) == text_of(other) {
       stall.position() == other.position()
     }
   } by {
