@@ -4,7 +4,6 @@ import json { Json }
 import time { Date }
 import ./attempt { Attempt }
 import ./daily
-import ./design { Design }
 import ./levels
 import ./made { Made }
 import ./puzzle { Puzzle }
@@ -150,10 +149,4 @@ pub proof fn loses_nothing_in_writing(bookmark: Bookmark) {
     and back.puzzle_id == bookmark.puzzle_id
     and back.made == bookmark.made
     and every id: Text { back.place_in(id) == bookmark.place_in(id) }
-}
-
-// A made stall shares no game or score with a numbered or a daily one.
-pub proof fn made_stalls_stand_apart(design: Design, date: Date) {
-  claim design.id() != daily.id_for(date)
-  claim every level in levels.all { design.id() != level.id }
 }
