@@ -1,15 +1,8 @@
 .chalkboard {
-  --chalk: #f6f2e4;
-  --faint-chalk: rgb(246 242 228 / 0.35);
-  display: grid;
   gap: 0.9rem;
   padding: 1.1rem;
-  border: 9px solid #a96c36;
-  border-radius: 14px;
-  outline: none;
-  color: var(--chalk);
-  background: radial-gradient(at 25% 15%, #3b5045, #24332c 70%);
-  box-shadow: 0 0 0 2px #5e3517, inset 0 0 14px rgb(0 0 0 / 0.5), 0 10px 24px rgb(59 36 23 / 0.35);
+  border-width: 9px;
+  box-shadow: var(--slate-frame), 0 10px 24px rgb(59 36 23 / 0.35);
 }
 
 h2, p, dl, dd, ol { margin: 0 }
@@ -38,18 +31,7 @@ dd { font: 700 2.1rem/1.1 var(--font-heading); font-variant-numeric: lining-nums
   gap: 0.4rem;
 }
 
-button {
-  flex-direction: column;
-  gap: 0.15rem;
-  height: auto;
-  padding: 0.45rem 0.2rem;
-  border: 1.5px solid var(--faint-chalk);
-  outline-color: var(--gold);
-  color: inherit;
-  background: rgb(255 255 255 / 0.06);
-}
-
-button:enabled:hover { background: rgb(255 255 255 / 0.18) }
+button { padding-inline: 0.2rem }
 
 ol {
   display: grid;

@@ -9,7 +9,7 @@ import ./tomato { Ripeness }
 pub view Chalkboard() {
   live is_untouched = game.stall.pulls.is_empty()
 
-  <section class="chalkboard" aria-labelledby="title" tabindex="-1">
+  <section class="slate chalkboard" aria-labelledby="title" tabindex="-1">
     <hgroup>
       if levels.number(game.puzzle) is some(number) {
         <small>"Stall {number} of {levels.all.size}"</small>
@@ -29,7 +29,7 @@ pub view Chalkboard() {
         <div><dt>"Best"</dt><dd id="best">"{best}"</dd></div>
       }
     </dl>
-    <div class="tools">
+    <div class="tools icons-above">
       <button disabled={@is_untouched} on.click={game.undo()}>
         <Icon name={icons.undo_2}/>"Undo"
       </button>

@@ -59,7 +59,7 @@ pub view CheckBoard(title: Str, design: Design, on.play) {
     on.play()
   }
 
-  <section aria-label="Checking" tabindex="-1">
+  <section class="slate" aria-label="Checking" tabindex="-1">
     <div class="answer">
       if @progress == :checking { <span class="spinner"></span> }
       <p id="answer" role="status">
@@ -77,7 +77,7 @@ pub view CheckBoard(title: Str, design: Design, on.play) {
         <button on.click={@progress = :unchecked}>"Cancel"</button>
       }
     </div>
-    <div class="actions">
+    <div class="actions icons-above">
       <button on.click={@progress = :checking}><Icon name={icons.scale}/>"Check"</button>
       <button disabled={@ready is none} on.click={save()}><Icon name={icons.save}/>"Save"</button>
       <button disabled={@ready is none} on.click={save_and_play()}>

@@ -1,14 +1,3 @@
-button {
-  position: absolute;
-  min-height: 0;
-  aspect-ratio: 1;
-  translate: -50% -50%;
-  border-radius: 50%;
-  background: none;
-  touch-action: manipulation;
-  -webkit-tap-highlight-color: transparent;
-}
-
 .hinted {
   box-shadow: 0 0 0 3px #fff, 0 0 0 7px #1f78d1, 0 0 22px 8px #7cc0ff;
   animation: beckon 600ms ease-in-out infinite alternate;

@@ -27,7 +27,7 @@ pub view PullButton(column: Int) {
 
   <button
     id="pull-{column + 1}"
-    class="plain"
+    class="plain over-fruit"
     class.hinted={game.hinted_column == column}
     aria-label="Pull number {column + 1}: {tomato.weight} oz {tomato.ripeness.label}"
     disabled={not game.stall.can_pull(column)}

@@ -85,7 +85,7 @@ view PlaceButton(piece: Piece) {
 
   <button
     id="place-{tomato.id}"
-    class="plain place"
+    class="plain over-fruit place"
     aria-label="{place_name(tomato.id)}: {tomato.weight} oz {tomato.ripeness.label}"
     aria-pressed={tomato.id == @chosen}
     tabindex={if tomato.id == @chosen { 0 } else { -1 }}
