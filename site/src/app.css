@@ -53,7 +53,8 @@ nav button {
 
 nav button:hover { background: var(--leaf) }
 
-/* The stall is as large as the window's height allows, and 0.87 times as wide as it's tall. */
+/* This is the wide layout, and layouts.css has the others. The stall is as large as the window's
+   height allows, and 0.87 times as wide as it's tall. */
 main {
   --side: minmax(15rem, 20rem);
   --stage: clamp(22rem, (100dvh - 8.8rem) * 0.87, 100vw - 36rem);
@@ -89,45 +90,7 @@ main {
   height: max(60dvh, 21vw);
 }
 
-/* The largest phones are wider than 60rem when they're held sideways. */
-@media (width < 60rem), (pointer: coarse) and (height < 32rem) {
-  main {
-    grid-template: "line" "stage" "board" / minmax(0, 38rem);
-    align-content: start;
-    gap: 0.2rem;
-    padding: 1.6rem 0.5rem 1rem;
-  }
-
-  .stage :global(.scene) {
-    max-width: max(19rem, (100dvh - 26rem) * 0.87);
-    margin-inline: auto;
-  }
-
-  /* On a phone held sideways, the stall stands under a slim awning. */
-  @media (orientation: landscape) and (height < 32rem) {
-    header { padding-block: 0.2rem 0 }
-    header::after { height: 10px; mask-image: radial-gradient(24px 9px at 50% 0, #000 97%, transparent) }
-    h1 { font-size: 0.95rem }
-    main { padding-top: 0.9rem }
-  }
-
-  /* All the rest is beside it, if there's room. */
-  @media (orientation: landscape) and (height < 32rem) and (width >= 32rem) {
-    /* Any narrower and the weights are hard to read, so it's the shelf that goes off the screen. */
-    main {
-      --stage: max(16rem, min((100dvh - 4.1rem) * 0.87, 45vw));
-      grid-template: "scene line" "scene caption" "scene board" 1fr / var(--stage) minmax(0, 38rem);
-      align-items: start;
-      gap: 0.2rem 0.5rem;
-      padding-bottom: 0.25rem;
-    }
-
-    .stage { display: contents }
-    .stage :global(.scene) { grid-area: scene; max-width: none; margin-inline: 0 }
-    .caption { grid-area: caption }
-  }
-}
-
+/* The awning fits its own words, in any layout. First the buttons keep only their icons. */
 @media (width < 44rem) {
   header { padding-inline: 0.5rem }
   nav button { gap: 0; padding-inline: 0.65rem }

@@ -11,12 +11,3 @@ p {
 }
 
 .stuck { color: #fff; background: #9c1f12 }
-
-@media (width < 60rem), (pointer: coarse) and (height < 32rem) {
-  p { font-size: 0.88rem }
-}
-
-/* Beside the stall on a small phone, a third line would push the buttons down. */
-@media (orientation: landscape) and (32rem <= width < 38rem) {
-  p { padding-inline: 0.5rem }
-}

@@ -52,30 +52,3 @@ li + li::before {
   position: absolute;
   left: -0.15em;
 }
-
-/* On a narrow screen, the score and the buttons come first, to be in sight with the pyramid. */
-@media (width < 60rem), (pointer: coarse) and (height < 32rem) {
-  .chalkboard { display: flex; flex-wrap: wrap; gap: 0.5rem; padding: 0.6rem; border-width: 6px }
-  hgroup, p, ol { flex-basis: 100% }
-  hgroup { display: flex; flex-flow: row-reverse wrap; align-items: baseline; justify-content: space-between }
-  hgroup h2 { margin-right: auto; font-size: 1.15rem }
-
-  /* If these two don't fit side by side, the buttons go below. */
-  dl { order: -1; flex: 2; gap: 0 0.25rem; padding: 0; border: 0 }
-  .tools { order: -1; flex: 3 }
-  dt { font-size: 0.68rem; letter-spacing: 0 }
-  .has-target dt { text-transform: none }
-  dd { font-size: min(1.6rem, 6.8vw) }
-  p, button { font-size: 0.85rem }
-
-  /* Beside the stall on a small phone, three scores would run together. */
-  @media (orientation: landscape) and (height < 32rem) and (width >= 32rem) {
-    dd { font-size: min(1.6rem, 3.2vw) }
-
-    @media (width < 35.5rem) {
-      .chalkboard { column-gap: 0.25rem; padding-inline: 0.25rem }
-      .tools { gap: 0.2rem }
-      button { font-size: 0.75rem }
-    }
-  }
-}

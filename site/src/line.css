@@ -71,25 +71,3 @@ progress { flex: 1; width: 0; min-width: 0 }
 .served .portrait { animation: hop 500ms 850ms }
 
 @keyframes hop { 40% { translate: 0 -12px; rotate: -6deg } }
-
-/* On a narrow screen, the customers stand side by side above the stall. */
-@media (width < 60rem), (pointer: coarse) and (height < 32rem) {
-  ol { grid-auto-flow: column; grid-auto-columns: minmax(0, 9rem); justify-content: center; gap: 0.4rem }
-  li, li[aria-current] { --face: 3rem; grid-template: auto 1fr / minmax(0, 1fr); align-items: stretch; gap: 0 }
-  .portrait { z-index: 1; max-width: 100%; justify-self: center; margin-bottom: -0.5rem; border-width: 2px }
-  .bubble { padding: 0.5rem 0.15rem 0.3rem; border-radius: 12px; text-align: center }
-  .bubble::before, .dish, .to-go, .receipt { display: none }
-  .who { font-size: 0.75rem }
-  .order, [aria-current] .order { flex-wrap: wrap; justify-content: center; gap: 0 0.15rem; font-size: 0.8rem }
-  .ripeness { flex-basis: 100% }
-  .served .order { text-decoration: line-through }
-
-  /* With five in line on a small phone, "very ripe" would take two lines. */
-  @media (orientation: landscape) and (height < 32rem) and (width >= 32rem) {
-    ol:has(li:nth-child(5)) .ripeness { font-size: min(0.8rem, 2vw) }
-
-    @media (width < 35.5rem) {
-      ol { gap: 0.15rem }
-    }
-  }
-}

@@ -24,7 +24,7 @@ p { text-wrap: balance }
 .progress p { margin: 0 }
 .progress button { min-height: 0 }
 
-/* On a phone held sideways, the cheering makes room for the buttons. */
+/* At the height of the Short layout in layouts.css, the cheering makes room for the buttons. */
 @media (orientation: landscape) and (height < 32rem) {
   .result { width: 35rem; max-height: calc(100dvh - 0.75rem); padding: 0.75rem 1rem 1.25rem }
   .result > :not(.progress) { margin-block: 0.35rem 0 }
