@@ -79,7 +79,7 @@
       .board dd { font-size: min(1.6rem, 3.2vw) }
 
       /* Cramped. Sideways was made for a phone that's 568 pixels wide, which is 35.5rem. On one of
-         533, five orders need narrower gaps, and so do the buttons, to stay beside the scores. */
+         533, five orders need all the width they can get, and the buttons would drop below the scores. */
       @media (width < 35.5rem) {
         .line ol { gap: 0.15rem }
         .board .chalkboard { column-gap: 0.25rem; padding-inline: 0.25rem }
