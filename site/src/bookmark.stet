@@ -14,13 +14,11 @@ Place is Json
 pub data Bookmark {
   // The puzzle that was played last. If that's a made stall, it's kept here whole, since it may not
   // be in My stalls.
-  puzzle_id: Text = "",
-  made: Made? = none,
+  puzzle_id: Text,
+  made: Made?,
   // The player's place in each puzzle, by its id.
-  places: Map<Text, Place> = Map(),
+  places: Map<Text, Place>,
 }
-
-Bookmark is Json
 
 fn Bookmark.place_in(self, puzzle_id: Str) -> Place { @places.get(puzzle_id) else Place {} }
 
@@ -28,7 +26,7 @@ fn Place.promising(self, routes: [List<Int>]) -> Place {
   Place { ..self, promised: @promised + routes.filter(route => not @promised.has(route)) }
 }
 
-// Makes this the latest game, at its puzzle and of all.
+// Saves this as its puzzle's game, and makes that the puzzle that was played last.
 pub fn Bookmark.mark(edit self, attempt: Attempt) {
   spec before = old self
   claim @puzzle_id == attempt.puzzle.id and @made == attempt.puzzle.made
@@ -50,7 +48,7 @@ pub fn Bookmark.mark(edit self, attempt: Attempt) {
   @puzzle_id = attempt.puzzle.id
   @made = attempt.puzzle.made
 
-  // The latest place goes last, and an empty one isn't worth its room.
+  // An empty place isn't worth its room.
   @places.retain((id, place) => id != attempt.puzzle.id and place != Place {})
   @places[@puzzle_id] = Place { ..known, pulls: attempt.stall.pulls }
 }
@@ -128,25 +126,29 @@ pub data Written {
 
 Written is Json
 
-pub Bookmark is StandIn {
-  fn stand_in(self) -> Written {
-    Place { pulls, promised } = @place_in(@puzzle_id)
-    var others = copy @places
-    others.retain((id, _) => id != @puzzle_id)
-    Written { puzzle_id: @puzzle_id, pulls, promised, others, made: @made }
-  }
+pub fn Written.read(take self) -> Bookmark {
+  Written { puzzle_id, pulls, promised, others, made } = take self
+  var places = others
+  places[puzzle_id] = Place { pulls, promised }
+  Bookmark { puzzle_id, made, places }
+}
 
-  fn from_stand_in(take written: Written) -> Bookmark? {
-    Written { puzzle_id, pulls, promised, others, made } = take written
-    var places = others
-    places[puzzle_id] = Place { pulls, promised }
-    Bookmark { puzzle_id, made, places }
-  }
+fn Bookmark.write(take self) -> Written {
+  Bookmark { puzzle_id, made, places } = take self
+  var others = places
+  last = others.swap_remove(puzzle_id) else Place {}
+  Written { puzzle_id, pulls: last.pulls, promised: last.promised, others, made }
+}
+
+pub fn Written.amend<R>(edit self, change: fn(edit Bookmark) -> R) -> R {
+  var bookmark = replace(edit self, Written {}).read()
+  answer = change(edit bookmark)
+  self = bookmark.write()
+  answer
 }
 
 pub proof fn loses_nothing_in_writing(bookmark: Bookmark) {
-  claim Bookmark.from_stand_in(bookmark.stand_in()) is some(back)
-    and back.puzzle_id == bookmark.puzzle_id
-    and back.made == bookmark.made
-    and every id: Text { back.place_in(id) == bookmark.place_in(id) }
+  spec back = bookmark.write().read()
+  claim back.puzzle_id == bookmark.puzzle_id and back.made == bookmark.made
+  claim every id: Text { back.place_in(id) == bookmark.place_in(id) }
 }

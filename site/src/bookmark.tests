@@ -11,5 +11,6 @@ pub const written_in_january_2027 =
     + `"solution":[0,0,2],"is_par":true}}`
 
 test "a bookmark is written just as an older page would write it" {
-  expect json.encode(json.decode<Bookmark>(written_in_january_2027)) == written_in_january_2027
+  bookmark = json.decode<Written>(written_in_january_2027).read()
+  expect json.encode(bookmark.write()) == written_in_january_2027
 }

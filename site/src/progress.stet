@@ -1,11 +1,11 @@
-// The player's progress: this tab's game, and all that's saved of it. Only this file can change the
-// game, so no change goes unsaved.
+// The player's progress: this tab's game, each stall's saved pulls and promises, and the best
+// scores. Only this file can change the game, so no change goes unsaved.
 //
 // Each tab plays its own game, and keeps it through a reload. The tabs also share a game for each
 // stall, and there the latest move wins. A new tab takes up the stall that was played last.
 import storage
 import ./attempt { Attempt }
-import ./bookmark { Bookmark }
+import ./bookmark { Bookmark, Written }
 import ./my_stalls
 import ./puzzle { Puzzle }
 import ./scores { Scores }
@@ -13,11 +13,11 @@ import ./solver { Answer }
 
 const shared_key = "bookmark"
 
-live shared = storage.slot(shared_key, Bookmark {})
-live own = storage.slot("tab-bookmark", Bookmark {}, area: :tab)
+live shared = storage.slot(shared_key, Written {})
+live own = storage.slot("tab-bookmark", Written {}, area: :tab)
 
 // A slot holds on to a change that it couldn't save, so `shared` can be ahead of what the other
-// tabs see. This view of it is never written, and so never is.
+// tabs see. This slot is only read, and so has just what they do.
 live shared_text = storage.slot(shared_key, "", from_text: as_written)
 
 // A tab's own storage can have room when the rest is full. If this tab's last move couldn't be
@@ -30,7 +30,11 @@ pub live scores = @saved_scores.value
 pub var attempt = take_up(@own.found else @shared.value)
 
 fn as_written(text: Str) -> Text? { text }
-fn take_up(saved: Bookmark) -> Attempt { saved.resume(saved.puzzle()) }
+
+fn take_up(take written: Written) -> Attempt {
+  saved = written.read()
+  saved.resume(saved.puzzle())
+}
 
 type Occasion = move | promise | choice(Puzzle) | no_play
 
@@ -40,17 +44,21 @@ fn save(occasion: Occasion) {
   match occasion {
     // This replaces whatever any tab played at the stall, so the game has to have changed.
     :move => {
-      @shared.change(it => it.mark(shown))
+      share(it => it.mark(shown))
       @unreplaced.set(if @shared.has_failed { latest_shared_text() } else { none })
     }
-    :promise => @shared.change(it => it.keep_promises(shown))
+    :promise => share(it => it.keep_promises(shown))
     // Here it's the shared game that wins, and this tab takes it up.
-    :choice(chosen) => @attempt = @shared.change(it => it.choose(chosen, shown))
+    :choice(chosen) => @attempt = share(it => it.choose(chosen, shown))
     :no_play => {}
   }
 
   kept = copy @attempt
-  @own.change(it => it.mark(kept))
+  @own.change(written => written.amend(it => it.mark(kept)))
+}
+
+fn share<R: Owned>(change: pure fn(edit Bookmark) -> R) -> R {
+  @shared.change(written => written.amend(change))
 }
 
 // A tab that was frozen has missed what the others saved.

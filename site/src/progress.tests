@@ -284,7 +284,7 @@ test "each tab and each stall keeps its game, and a new tab takes up the latest"
     for i in 0..2 { expect_to_show(tabs[i], games[i]) }
 
     // A game that's overwritten may not be missed until many steps later, so look at once.
-    saved = json.decode<Bookmark>(tabs[0].stored(:local, "bookmark") else "\{}")
+    saved = json.decode<Written>(tabs[0].stored(:local, "bookmark") else "\{}").read()
     expect saved.puzzle().id == levels.all[latest.level].id
     for last in latest_at {
       expect saved.resume(levels.all[last.level]).stall.pulls == last.stall.pulls
