@@ -1,5 +1,5 @@
-import test_tabs { css, open_tab }
-import ./drivers { caption, open_game }
+import test_tabs { css, open_tab, wait }
+import ./drivers { caption, open_game, open_quietly }
 
 with test_tabs
 
@@ -10,6 +10,23 @@ test "the game can be played by its keys" {
   expect tab.count(css("#pull-2.hinted")) == 1
   tab.press("r")
   expect tab.texts(css("#pulls")) == ["0"]
+}
+
+test "the first stall plays as README.md shows" {
+  tab = open_quietly("/")
+  expect tab.texts(css("#title, .order")) == ["7 oz red", "11 oz green", "Opening time"]
+  for (key, words) in [
+    ("1", "Mei needs another 4 oz of red."),
+    ("4", "Tomás wants 11 oz of green."),
+    ("2", "Tomás needs another 6 oz of green."),
+    ("4", "Everyone is served!"),
+  ] {
+    tab.press(key)
+    expect caption(tab) == words
+  }
+
+  wait(2s)
+  expect tab.is_visible("Perfetto!") and tab.count(css(".result .earned")) == 3
 }
 
 test "a held key pulls once" {
